@@ -1,0 +1,56 @@
+// Probabilities and likelihoods that can't underflow.
+//
+// Lasting for a thousand mean lifetimes has a probability that an F64 rounds to 0, and it would
+// then be mistaken for impossible. So a weight is kept as its logarithm, and 0 is a case of its
+// own, which no rounding can lead to.
+import random { Rng }
+
+pub type Weight = zero | log(F64)
+
+// A term that's this much smaller than another, as a logarithm, is lost when they're added.
+const negligible = -40.0
+
+pub fn Weight.of(number: F64) -> Weight {
+  if number > 0.0 { :log(number.ln()) } else { :zero }
+}
+
+pub fn Weight.is_possible(self) -> Bool { self is :log(_) }
+
+pub fn Weight.times(self, other: Weight) -> Weight {
+  if self is :log(a) and other is :log(b) { :log(a + b) } else { :zero }
+}
+
+// Adds up the weights of the options from 0 to count - 1.
+pub fn total(count: Int, weight_of: fn(Int) -> Weight) -> Weight {
+  // The sum is kept as a multiple of the largest term so far.
+  var largest: F64? = none, multiple = 1.0
+  for option in 0..count {
+    :log(term) = weight_of(option) else continue
+    match largest {
+      none => largest = term
+      some(scale) if term > scale => {
+        multiple = multiple * (scale - term).exp() + 1.0
+        largest = term
+      }
+      some(scale) => if term - scale > negligible { multiple += (term - scale).exp() }
+    }
+  }
+
+  if largest is some(scale) { :log(scale + multiple.ln()) } else { :zero }
+}
+
+// Picks one of the options from 0 to count - 1, each as often as its share of `sum`, which is their
+// total. It only looks at the options up to the one that it picks, so put the likeliest first.
+pub fn pick(edit rng: Rng, count: Int, sum: Weight, weight_of: fn(Int) -> Weight) -> Int {
+  :log(scale) = sum else panic("there's no option to pick")
+  var left = rng.float(), latest: Int? = none
+  for option in 0..count {
+    :log(term) = weight_of(option) else continue
+    left -= (term - scale).exp()
+    if left < 0.0 { return option }
+    latest = option
+  }
+
+  // Rounding left the shares just short of 1.
+  latest else panic("the sum is possible, so one of its options is")
+}
