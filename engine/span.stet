@@ -1,0 +1,61 @@
+// What can happen in 1, 2, 4, 8 … microseconds. Any length of time is a sum of these spans, and
+// each is worked out from the one that's half as long.
+//
+// The chance of staying put is kept apart from that of jumping, even away and back again. So
+// nothing is ever subtracted, and a draw can skip a span with no jumps in one step, however long it
+// is.
+import ./weight { Weight }
+
+// A state is known by its position in the model's list.
+pub type Span {
+  pub readonly length: Duration,
+  // For each state, the chance of never leaving it.
+  pub readonly stays: List<Weight>,
+  // For each first and last state, the chance of getting there by at least one jump.
+  pub readonly moves: List<List<Weight>>,
+}
+
+// How the jumps in a span are divided between its halves. If both have some, the number is the
+// state at the midpoint.
+pub type Split = second_half | first_half | both_halves(Int)
+
+// The longest Duration is 2^60 microseconds.
+pub const longest_level = 60
+
+// Returns the spans of every length, where the one at level k lasts for 2^k microseconds. It's
+// given the chances of each state being kept, and of each jump being made, in one microsecond.
+pub fn ladder(take stays: List<Weight>, take jumps: List<List<Weight>>) -> List<Span> {
+  var spans: List<Span> = [Span { length: 1us, stays, moves: jumps }]
+  for level in 0..longest_level { spans.push(spans[level].doubled()) }
+  spans
+}
+
+fn Span.doubled(self) -> Span {
+  count = @stays.size
+  Span {
+    length: @length * 2,
+    stays: @stays.map(stay => stay.times(stay)),
+    moves: List.filled_by(count, from => List.filled_by(count, to => @moves_in_two(from, to))),
+  }
+}
+
+fn Span.moves_in_two(self, from: Int, to: Int) -> Weight {
+  weight.total(@stays.size + 2, option => @split_weight(from, to, Split.numbered(option)))
+}
+
+fn Split.numbered(option: Int) -> Split {
+  match option {
+    0 => :second_half
+    1 => :first_half
+    else => :both_halves(option - 2)
+  }
+}
+
+// The chance of moving between two states in a certain way, where this span is each of the halves.
+fn Span.split_weight(self, from: Int, to: Int, split: Split) -> Weight {
+  match split {
+    :second_half => @stays[from].times(@moves[from][to])
+    :first_half => @moves[from][to].times(@stays[to])
+    :both_halves(middle) => @moves[from][middle].times(@moves[middle][to])
+  }
+}
