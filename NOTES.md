@@ -11,3 +11,6 @@
 4. If my evidence is impossible, I'm told the first observation that no history can explain. Evidence that's only very unlikely is never called impossible.
 5. Each history is drawn as often as my rates and observations make it likely.
 6. The ranges describe the histories that I was given.
+
+# Other rules
+- A model is refused if it has no states or lists one twice, or if a rate names an unknown state, jumps from a state to itself, repeats an earlier rate's jump, or is negative or not finite.

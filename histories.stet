@@ -2,3 +2,9 @@
 // occasional and possibly vague observations.
 
 pub module
+
+import ./model
+
+pub type Model = model.Model
+pub type ModelError = model.ModelError
+pub type Rate = model.Rate

@@ -1,0 +1,97 @@
+// A system's states, and how often it jumps between them.
+import ./engine/span { Span }
+import ./engine/weight { Weight }
+
+// While the system is in `from`, it jumps to `to` this many times, on average, in each `per`.
+pub data Rate { from: Text, to: Text, times: F64 = 1.0, per: Duration }
+
+// A number is a position in the list of rates.
+pub type ModelError =
+  | no_states
+  | repeated_state(Text)
+  | unknown_state(Int, Text)
+  | jump_to_itself(Int)
+  | repeated_rate(Int)
+  | invalid_rate(Int)
+  | too_fast(Text)
+
+ModelError is Shown {
+  fn text(self) -> Text {
+    match self {
+      :no_states => "a model needs at least one state"
+      :repeated_state(state) => "the state \"{state}\" is listed twice"
+      :unknown_state(index, state) => "rates[{index}] names \"{state}\", which isn't a state"
+      :jump_to_itself(index) => "rates[{index}] jumps from a state to itself"
+      :repeated_rate(index) => "rates[{index}] is for the same jump as an earlier rate"
+      :invalid_rate(index) =>
+        "rates[{index}] needs a finite `times` of 0 or more, and a `per` over 0"
+      :too_fast(state) =>
+        "\"{state}\" is left once a microsecond or more, which is too fast to date"
+    }
+  }
+}
+
+pub type Model {
+  pub readonly states: List<Text>,
+  pub readonly rates: List<Rate>,
+  internal readonly spans: Frozen<List<Span>>,
+}
+
+// A jump is permitted only if it has a rate, and that rate isn't 0.
+pub fn Model.new(take states: List<Text>, take rates: List<Rate>) -> Model fails ModelError {
+  check_states(states)
+  check_rates(states, rates)
+
+  var stays = List<Weight>()
+  for state in states { stays.push(chance_of_staying(state, rates)) }
+  jumps = states.map(from => chances_of_jumping(from, states, rates))
+  Model { states, rates, spans: Frozen.of(span.ladder(stays, jumps)) }
+}
+
+pub fn Model.permits(self, from: Str, to: Str) -> Bool {
+  @rates.any(rate => rate.from == from and rate.to == to and rate.times > 0.0)
+}
+
+fn check_states(states: [Text]) fails ModelError {
+  if states.is_empty() { fail :no_states }
+  for index, state in states {
+    if states[..index].has(state) { fail :repeated_state(state) }
+  }
+}
+
+fn check_rates(states: [Text], rates: [Rate]) fails ModelError {
+  var jumps = Set<(Text, Text)>()
+  for index, rate in rates {
+    if not states.has(rate.from) { fail :unknown_state(index, rate.from) }
+    if not states.has(rate.to) { fail :unknown_state(index, rate.to) }
+    if rate.from == rate.to { fail :jump_to_itself(index) }
+    if not (rate.times.is_finite() and rate.times >= 0.0 and rate.per > 0s) {
+      fail :invalid_rate(index)
+    }
+
+    // A second rate might be meant to replace the first, or to add to it.
+    if not jumps.add((rate.from, rate.to)) { fail :repeated_rate(index) }
+  }
+}
+
+// The chance that a state isn't left in one microsecond.
+fn chance_of_staying(state: Str, rates: [Rate]) -> Weight fails ModelError {
+  var leaving = 0.0
+  for rate in rates {
+    if rate.from == state { leaving += rate.times / F64(rate.per.micros()) }
+  }
+
+  if leaving >= 1.0 { fail :too_fast(state) }
+  :log((-leaving).log1p())
+}
+
+// The chance of jumping to each of the states in one microsecond.
+fn chances_of_jumping(from: Str, states: [Text], rates: [Rate]) -> List<Weight> {
+  exits = rates.filter(rate => rate.from == from and rate.times > 0.0)
+  states.map(to => {
+    rate = exits.first_where(exit => exit.to == to) else return :zero
+
+    // The logarithms are taken first, since the quotient of a tiny rate could round to 0.
+    :log(rate.times.ln() - F64(rate.per.micros()).ln())
+  })
+}

@@ -1,0 +1,37 @@
+const on_off: List<Text> = ["on", "off"]
+const turns_off = Rate { from: "on", to: "off", per: 1h }
+
+test "a jump is permitted only if its rate is above 0" {
+  model = Model(on_off, [turns_off, Rate { from: "off", to: "on", times: 0.0, per: 1h }])
+  expect model.permits("on", "off")
+  expect not model.permits("off", "on") and not model.permits("on", "on")
+}
+
+test "the smallest rate still makes a jump possible" {
+  model = Model(on_off, [Rate { ..turns_off, times: 5e-324 }])
+  expect model.spans[0].moves[0][1] is :log(log) and log.is_finite()
+}
+
+test "states have to be listed once each" {
+  expect Model([], []) fails :no_states
+  expect Model(["on", "off", "on"], []) fails :repeated_state("on")
+}
+
+test "a rate has to be the only one between two different states" {
+  expect Model(on_off, [Rate { ..turns_off, from: "up" }]) fails :unknown_state(0, "up")
+  expect Model(on_off, [turns_off, Rate { ..turns_off, to: "of" }]) fails :unknown_state(1, "of")
+  expect Model(on_off, [Rate { ..turns_off, to: "on" }]) fails :jump_to_itself(0)
+  expect Model(on_off, [turns_off, Rate { ..turns_off, per: 2h }]) fails :repeated_rate(1)
+}
+
+test "a rate has to be a real number of times in some length of time" {
+  times = each(-1.0, F64.nan(), F64.infinity())
+  expect Model(on_off, [Rate { ..turns_off, times }]) fails :invalid_rate(0)
+  expect Model(on_off, [Rate { ..turns_off, per: each(0s, -1h) }]) fails :invalid_rate(0)
+}
+
+test "a state has to last for more than a microsecond on average" {
+  to_b = Rate { from: "a", to: "b", per: 2us }
+  expect Model(["a", "b", "c"], [to_b]).permits("a", "b")
+  expect Model(["a", "b", "c"], [to_b, Rate { ..to_b, to: "c" }]) fails :too_fast("a")
+}
