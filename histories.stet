@@ -3,8 +3,13 @@
 
 pub module
 
+import ./history
 import ./model
 
 pub type Model = model.Model
 pub type ModelError = model.ModelError
 pub type Rate = model.Rate
+
+pub type History = history.History
+pub type Stay = history.Stay
+pub type UnknownState = history.UnknownState
