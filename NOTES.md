@@ -14,3 +14,4 @@
 
 # Other rules
 - A model is refused if it has no states or lists one twice, or if a rate names an unknown state, jumps from a state to itself, repeats an earlier rate's jump, or is negative or not finite.
+- Observations are refused if there are none, or if one names an unknown state, or gives a state two likelihoods or one that's negative or not finite.

@@ -5,10 +5,15 @@ pub module
 
 import ./history
 import ./model
+import ./observation
 
 pub type Model = model.Model
 pub type ModelError = model.ModelError
 pub type Rate = model.Rate
+
+pub type Observation = observation.Observation
+pub type Evidence = observation.Evidence
+pub type EvidenceError = observation.EvidenceError
 
 pub type History = history.History
 pub type Stay = history.Stay

@@ -1,0 +1,79 @@
+// What was seen of the system, and when.
+import ./engine/weight { Weight }
+
+pub data Observation { at: Moment, seen: Evidence }
+
+pub type Evidence =
+  | certainly(Text)
+  | one_of(List<Text>)
+  // How likely each state was to produce what was seen. Only the ratios matter, and a state that's
+  // left out is ruled out.
+  | likelihoods(List<(Text, F64)>)
+  // This only extends the period that histories cover.
+  | nothing
+
+// A number is a position in the list of observations, as the caller gave it.
+pub type EvidenceError =
+  | no_observations
+  | unknown_state(Int, Text)
+  | repeated_state(Int, Text)
+  | invalid_likelihood(Int, Text)
+  // Some history explains all the observations before this one in time, but none explains it too.
+  | impossible(Int)
+
+EvidenceError is Shown {
+  fn text(self) -> Text {
+    match self {
+      :no_observations => "a history needs at least one observation, to give it a period"
+      :unknown_state(index, state) => "observations[{index}] names \"{state}\", which isn't a state"
+      :repeated_state(index, state) => "observations[{index}] has two likelihoods for \"{state}\""
+      :invalid_likelihood(index, state) =>
+        "observations[{index}] needs a finite likelihood of 0 or more for \"{state}\""
+      :impossible(index) => "observations[{index}] is the first that no history can explain"
+    }
+  }
+}
+
+// Whether the system may have been in this state.
+pub fn Evidence.allows(self, state: Str) -> Bool {
+  match self {
+    :certainly(name) => name == state
+    :one_of(names) => names.any(name => name == state)
+    :likelihoods(pairs) => pairs.any(((name, likelihood)) => name == state and likelihood > 0.0)
+    :nothing => true
+  }
+}
+
+internal fn Evidence.likelihood(self, state: Str) -> Weight {
+  :likelihoods(pairs) = self else return Weight.of(if @allows(state) { 1.0 } else { 0.0 })
+  for (name, likelihood) in pairs {
+    if name == state and likelihood > 0.0 { return Weight.of(likelihood) }
+  }
+
+  :zero
+}
+
+// Refuses observations that are malformed. They may still turn out to be impossible.
+internal fn check(observations: [Observation], states: [Text]) fails EvidenceError {
+  if observations.is_empty() { fail :no_observations }
+  for index, observation in observations {
+    match observation.seen {
+      :certainly(name) => check_name(index, name, states)
+      :one_of(names) => for name in names { check_name(index, name, states) }
+      :likelihoods(pairs) => check_likelihoods(index, pairs, states)
+      :nothing => {}
+    }
+  }
+}
+
+fn check_name(index: Int, name: Str, states: [Text]) fails EvidenceError {
+  if not states.has(name) { fail :unknown_state(index, name) }
+}
+
+fn check_likelihoods(index: Int, pairs: [(Text, F64)], states: [Text]) fails EvidenceError {
+  for position, (name, likelihood) in pairs {
+    check_name(index, name, states)
+    if pairs[..position].any(earlier => earlier.0 == name) { fail :repeated_state(index, name) }
+    if not (likelihood.is_finite() and likelihood >= 0.0) { fail :invalid_likelihood(index, name) }
+  }
+}

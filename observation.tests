@@ -1,0 +1,37 @@
+const states: List<Text> = ["on", "off", "lost"]
+
+fn allowed_by(seen: Evidence) -> List<Text> { states.filter(state => seen.allows(state)) }
+
+// Checks some evidence as the second of two observations.
+fn check_second(seen: Evidence) {
+  at = Moment.epoch()
+  check([Observation { at, seen: :nothing }, Observation { at, seen }], states)
+}
+
+test "each kind of evidence allows the states that it should" {
+  expect allowed_by(:certainly("off")) == ["off"]
+  expect allowed_by(:one_of(["lost", "on"])) == ["on", "lost"]
+  expect allowed_by(:likelihoods([("on", 0.0), ("off", 5e-324)])) == ["off"]
+  expect allowed_by(:nothing) == states
+}
+
+test "a state's likelihood is the one that was given, or else 1 or 0" {
+  expect Evidence.likelihoods([("on", 0.2), ("off", 7.0)]).likelihood("off") == Weight.of(7.0)
+  expect Evidence.likelihoods([("on", 0.2)]).likelihood("off") == :zero
+  expect Evidence.one_of(["on", "off"]).likelihood("off") == Weight.of(1.0)
+  expect Evidence.certainly("on").likelihood("off") == :zero
+}
+
+test "there has to be an observation" { expect check([], states) fails :no_observations }
+
+test "evidence can only name the model's states" {
+  expect check_second(:certainly("of")) fails :unknown_state(1, "of")
+  expect check_second(:one_of(["on", "of"])) fails :unknown_state(1, "of")
+  expect check_second(:likelihoods([("of", 0.0)])) fails :unknown_state(1, "of")
+}
+
+test "a state has at most one likelihood, which is a real number of 0 or more" {
+  expect check_second(:likelihoods([("on", 0.1), ("on", 0.2)])) fails :repeated_state(1, "on")
+  likelihood = each(-0.1, F64.nan(), F64.infinity())
+  expect check_second(:likelihoods([("on", likelihood)])) fails :invalid_likelihood(1, "on")
+}
