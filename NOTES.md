@@ -15,3 +15,4 @@
 # Other rules
 - A model is refused if it has no states or lists one twice, or if a rate names an unknown state, jumps from a state to itself, repeats an earlier rate's jump, or is negative or not finite.
 - Observations are refused if there are none, or if one names an unknown state, or gives a state two likelihoods or one that's negative or not finite.
+- Observations can be given in any order. The first impossible one is the first by time, and by position among those at the same moment. A malformed observation is reported before an impossible one.

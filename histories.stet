@@ -6,6 +6,7 @@ pub module
 import ./history
 import ./model
 import ./observation
+import ./posterior
 
 pub type Model = model.Model
 pub type ModelError = model.ModelError
@@ -14,6 +15,8 @@ pub type Rate = model.Rate
 pub type Observation = observation.Observation
 pub type Evidence = observation.Evidence
 pub type EvidenceError = observation.EvidenceError
+
+pub type Posterior = posterior.Posterior
 
 pub type History = history.History
 pub type Stay = history.Stay

@@ -15,6 +15,9 @@ pub type Span {
   pub readonly moves: List<List<Weight>>,
 }
 
+// How the system came to be in its state at the end of a span.
+pub type Arrival = stayed | moved_from(Int)
+
 // How the jumps in a span are divided between its halves. If both have some, the number is the
 // state at the midpoint.
 pub type Split = second_half | first_half | both_halves(Int)
@@ -28,6 +31,26 @@ pub fn ladder(take stays: List<Weight>, take jumps: List<List<Weight>>) -> List<
   var spans: List<Span> = [Span { length: 1us, stays, moves: jumps }]
   for level in 0..longest_level { spans.push(spans[level].doubled()) }
   spans
+}
+
+// Turns the weight of each state at the start of this span into its weight at the end.
+pub fn Span.carry(self, before: [Weight]) -> List<Weight> {
+  List.filled_by(@stays.size, to => @arrivals(before, to))
+}
+
+fn Span.arrivals(self, before: [Weight], to: Int) -> Weight {
+  weight.total(@stays.size + 1, option => @arrival_weight(before, to, Arrival.numbered(option)))
+}
+
+fn Arrival.numbered(option: Int) -> Arrival {
+  if option == 0 { :stayed } else { :moved_from(option - 1) }
+}
+
+fn Span.arrival_weight(self, before: [Weight], to: Int, arrival: Arrival) -> Weight {
+  match arrival {
+    :stayed => before[to].times(@stays[to])
+    :moved_from(from) => before[from].times(@moves[from][to])
+  }
 }
 
 fn Span.doubled(self) -> Span {

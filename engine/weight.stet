@@ -20,6 +20,10 @@ pub fn Weight.times(self, other: Weight) -> Weight {
   if self is :log(a) and other is :log(b) { :log(a + b) } else { :zero }
 }
 
+pub fn Weight.share_of(self, sum: Weight) -> Weight {
+  if self is :log(a) and sum is :log(b) { :log(a - b) } else { :zero }
+}
+
 // Adds up the weights of the options from 0 to count - 1.
 pub fn total(count: Int, weight_of: fn(Int) -> Weight) -> Weight {
   // The sum is kept as a multiple of the largest term so far.
