@@ -32,7 +32,7 @@ ModelError is Shown {
 }
 
 pub type Model {
-  pub readonly states: List<Text>,
+  pub readonly states: Frozen<List<Text>>,
   pub readonly rates: List<Rate>,
   internal readonly spans: Frozen<List<Span>>,
 }
@@ -45,7 +45,7 @@ pub fn Model.new(take states: List<Text>, take rates: List<Rate>) -> Model fails
   var stays = List<Weight>()
   for state in states { stays.push(chance_of_staying(state, rates)) }
   jumps = states.map(from => chances_of_jumping(from, states, rates))
-  Model { states, rates, spans: Frozen.of(span.ladder(stays, jumps)) }
+  Model { states: Frozen.of(states), rates, spans: Frozen.of(span.ladder(stays, jumps)) }
 }
 
 pub fn Model.permits(self, from: Str, to: Str) -> Bool {

@@ -1,5 +1,8 @@
 // The histories that a model and some observations leave possible, and how likely each one is.
+import random { Rng }
+import ./drawing
 import ./filter { Waypoint }
+import ./history { History }
 import ./model { Model }
 import ./observation { EvidenceError, Observation }
 
@@ -22,3 +25,6 @@ pub fn Posterior.start(self) -> Moment { @waypoints[0].at }
 
 // The time of the latest observation, where every history ends.
 pub fn Posterior.end(self) -> Moment { @waypoints[@waypoints.size - 1].at }
+
+// Draws one history, each as often as the model and the observations make it likely.
+pub fn Posterior.draw(self, edit rng: Rng) -> History { drawing.draw(edit rng, @model, @waypoints) }

@@ -4,6 +4,7 @@
 // The chance of staying put is kept apart from that of jumping, even away and back again. So
 // nothing is ever subtracted, and a draw can skip a span with no jumps in one step, however long it
 // is.
+import random { Rng }
 import ./weight { Weight }
 
 // A state is known by its position in the model's list.
@@ -38,6 +39,19 @@ pub fn Span.carry(self, before: [Weight]) -> List<Weight> {
   List.filled_by(@stays.size, to => @arrivals(before, to))
 }
 
+// Draws how the system came to be in `to`, where `after` is what `carry` made of `before`.
+pub fn Span.draw_arrival(
+  self,
+  edit rng: Rng,
+  before: [Weight],
+  after: [Weight],
+  to: Int,
+) -> Arrival {
+  Arrival.numbered(weight.pick(edit rng, @stays.size + 1, after[to], option => {
+    @arrival_weight(before, to, Arrival.numbered(option))
+  }))
+}
+
 fn Span.arrivals(self, before: [Weight], to: Int) -> Weight {
   weight.total(@stays.size + 1, option => @arrival_weight(before, to, Arrival.numbered(option)))
 }
@@ -51,6 +65,13 @@ fn Span.arrival_weight(self, before: [Weight], to: Int, arrival: Arrival) -> Wei
     :stayed => before[to].times(@stays[to])
     :moved_from(from) => before[from].times(@moves[from][to])
   }
+}
+
+// Draws which halves of this span have jumps, given that it has some and what its ends are.
+pub fn Span.draw_split(self, edit rng: Rng, half: Span, from: Int, to: Int) -> Split {
+  Split.numbered(weight.pick(edit rng, @stays.size + 2, @moves[from][to], option => {
+    half.split_weight(from, to, Split.numbered(option))
+  }))
 }
 
 fn Span.doubled(self) -> Span {

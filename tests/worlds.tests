@@ -8,7 +8,7 @@ type State = Int where 0 <= it <= 2
 type Tick = Int where 0 <= it <= 6
 type Strength = Int where 0 <= it <= 2
 
-type Glimpse = certainly(State) | anything_but(State) | likelihoods([Strength; 3]) | nothing
+pub type Glimpse = certainly(State) | anything_but(State) | likelihoods([Strength; 3]) | nothing
 
 // Each jump's chance in a microsecond is a fifth of its strength. The diagonal is ignored.
 pub data World { jumps: [[Strength; 3]; 3], first: (Tick, Glimpse), rest: List<(Tick, Glimpse)> }
@@ -85,6 +85,13 @@ pub fn World.weigh(self, paths: [Path], index: Int) -> List<Path> {
 
     if likelihood == 0 { none } else { Path { ..path, weight: path.weight * F64(likelihood) } }
   })
+}
+
+// Every path that explains all the observations.
+pub fn World.explanations(self) -> List<Path> {
+  var paths = @paths()
+  for index in 0..@glimpses().size { paths = @weigh(paths, index) }
+  paths
 }
 
 // The position of the first observation, in order of time, that leaves no path.

@@ -1,0 +1,155 @@
+import histories { History, Model, Observation, Posterior, Rate }
+import random
+import ./machine { day, machine, saw }
+import ./worlds { World }
+
+// The state at each microsecond, read straight from the stays.
+fn path_of(history: History) -> List<Int> {
+  var path = List<Int>()
+  for index, stay in history.stays {
+    state = worlds.states.find(stay.state) else panic("it's one of the world's states")
+    is_last = index == history.stays.size - 1
+    path.grow_by(stay.length().micros() + if is_last { 1 } else { 0 }, state)
+  }
+
+  path
+}
+
+// By Chernoff's bound, a fair count is this far from its mean less than once in 10^10 tries.
+fn is_plausible(count: Int, mean: F64) -> Bool {
+  surprise = if count == 0 {
+    mean
+  } else {
+    F64(count) * (F64(count) / mean).ln() - F64(count) + mean
+  }
+
+  surprise < 24.0
+}
+
+fn expect_exact_odds(world: World, draws: Int, seed: Int) {
+  paths = world.explanations()
+  posterior = Posterior(world.model(), world.observations())
+  var rng = random.new(seed), counts = Map<List<Int>, Int>()
+  for _ in 0..draws { counts.increment(path_of(posterior.draw(edit rng))) }
+
+  sum = paths.sum(path => path.weight)
+  for path in paths {
+    expect is_plausible(counts.swap_remove(path.states) else 0, F64(draws) * path.weight / sum)
+  }
+
+  expect counts.is_empty()  // Nothing was drawn that isn't an explanation.
+}
+
+test "in any small world, each history is drawn as often as it should be" (
+  world: World,
+  seed: Int,
+) {
+  if world.first_impossible() is none { expect_exact_odds(world, 500, seed) }
+}
+
+test "the odds hold up over many draws, with vague evidence at both ends and between" {
+  world = World {
+    jumps: [[0, 2, 1], [1, 0, 2], [1, 0, 0]],
+    first: (0, :likelihoods([2, 1, 1])),
+    rest: [(6, :anything_but(0)), (each(1, 4), :likelihoods([1, 0, 2]))],
+  }
+
+  expect_exact_odds(world, 50_000, 1)
+}
+
+// Checks the spec's rules for a history, against what the posterior was made from.
+fn expect_sound(history: History, posterior: Posterior) {
+  stays = history.stays
+  expect stays[0].start == posterior.observations.map(each => each.at).min()
+  expect stays[stays.size - 1].end == posterior.observations.map(each => each.at).max()
+  for index in 1..stays.size {
+    (before, after) = (stays[index - 1], stays[index])
+    expect before.start < after.start and before.end == after.start
+    expect posterior.model.permits(before.state, after.state)
+  }
+
+  for observation in posterior.observations {
+    expect history.state_at(observation.at) is some(state) and observation.seen.allows(state)
+  }
+}
+
+test "histories keep the rules when a small world's gaps are stretched" (
+  world: World,
+  stretch: u32,
+) {
+  model = Model(worlds.states, world.model().rates
+    .map(rate => Rate { ..rate, per: rate.per * (Int(stretch) + 1) }))
+  observations = world.observations()
+    .map(each => Observation { ..each, at: worlds.moment(each.at.micros() * (Int(stretch) + 1)) })
+  posterior = Posterior(model, observations) catch :impossible(_) {
+    // Longer gaps only give more room for jumps.
+    expect world.first_impossible() is not none
+    return
+  }
+
+  var rng = random.new(stretch)
+  for _ in 0..20 { expect_sound(posterior.draw(edit rng), posterior) }
+}
+
+// Checks the mean of something over many histories, to within four standard errors.
+fn expect_mean(posterior: Posterior, expected: F64, measure: fn(History) -> F64) {
+  var rng = random.new(1), values = List<F64>()
+  for _ in 0..10_000 { values.push(measure(posterior.draw(edit rng))) }
+  mean = values.sum() / 10_000.0
+  variance = values.sum(value => (value - mean).powi(2)) / 10_000.0
+  expect (mean - expected).abs() < 4.0 * (variance / 10_000.0).sqrt()
+}
+
+test "a breakdown's time follows an exponential that's cut off at the sighting" {
+  model = Model(["working", "broken"], [Rate { from: "working", to: "broken", per: 48h }])
+  posterior = Posterior(model, [saw("working", day(0)), saw("broken", day(4))])
+  mean_days = 2.0 - 4.0 / (2.0).expm1()
+  expect_mean(posterior, mean_days * 86_400.0, history => history.stays[0].length().float_seconds())
+}
+
+test "a switch that ends as it began makes an even number of a Poisson's jumps" {
+  model = Model(
+    ["on", "off"],
+    [
+      Rate { from: "on", to: "off", times: 1.5, per: 24h },
+      Rate { from: "off", to: "on", times: 1.5, per: 24h },
+    ],
+  )
+
+  posterior = Posterior(model, [saw("on", day(0)), saw("on", day(1))])
+  expect_mean(posterior, 1.5 * (1.5).tanh(), history => F64(history.stays.size - 1))
+}
+
+test "one observation gives a history of one moment" {
+  var rng = random.new(1)
+  history = Posterior(machine(), [saw("worn", day(3))]).draw(edit rng)
+  expect history.stays == [histories.Stay { state: "worn", start: day(3), end: day(3) }]
+}
+
+test "the unlikeliest evidence still gets sound histories" {
+  first = Moment.epoch() - 1us * (1 << 59)
+  last = Moment.epoch() + 1us * (1 << 59)
+  posterior =
+    Posterior(machine(), [saw("working", first), saw("working", last - 2us), saw("broken", last)])
+  var rng = random.new(1)
+  history = posterior.draw(edit rng)
+  expect_sound(history, posterior)
+  expect history.time_in("worn") == 1us
+}
+
+test "a fast state that's seldom visited doesn't slow down a long gap" {
+  year = 365 * 24h
+  model = Model(
+    ["up", "glitch"],
+    [Rate { from: "up", to: "glitch", per: year }, Rate { from: "glitch", to: "up", per: 10us }],
+  )
+
+  // Stepping at the fastest rate would take 10^13 steps for each history.
+  posterior = Posterior(model, [saw("up", day(0)), saw("up", day(0) + 3 * year)])
+  expect_mean(posterior, 3.0, history => F64(history.stays.size / 2))
+  expect_mean(posterior, 30.0, history => F64(history.stays.sum(stay => if stay.state == "up" {
+    0
+  } else {
+    stay.length().micros()
+  })))
+}
