@@ -2,7 +2,7 @@
 - **How fine is time?** Observations are dated, so times are Moments, which count whole microseconds. A history jumps at most once in a microsecond, with a chance of the rate times a microsecond. That differs from unbroken time by about that chance, which is a millionth for one jump a second. It also means that evidence which needs two jumps in one microsecond is impossible.
 - **Which period does a history cover?** The spec doesn't say. It runs from the earliest observation to the latest, and an observation that says nothing extends it.
 - **Where does a history start?** The spec gives no starting odds, so all states are equally likely until the earliest observation is weighed.
-- **What is a range?** It's the middle 90% of the drawn histories, or another percentage that the caller chooses, together with the extremes, the median and the mean.
+- **What is a range?** It's the middle 90% of the drawn histories, or another percentage that the caller chooses, together with the extremes and the median.
 
 # Rules that must always hold
 1. A history only makes jumps that I permitted, each later than the one before.

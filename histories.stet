@@ -7,6 +7,7 @@ import ./history
 import ./model
 import ./observation
 import ./posterior
+import ./sample
 
 pub type Model = model.Model
 pub type ModelError = model.ModelError
@@ -21,3 +22,9 @@ pub type Posterior = posterior.Posterior
 pub type History = history.History
 pub type Stay = history.Stay
 pub type UnknownState = history.UnknownState
+
+pub type Sample = sample.Sample
+pub type HistoryCount = sample.HistoryCount
+pub type Percent = sample.Percent
+pub type StateRanges = sample.StateRanges
+pub type Range<T> = sample.Range<T>

@@ -1,0 +1,57 @@
+import ./tests/machine { day, machine, saw }
+
+fn breakdown() -> Posterior {
+  Posterior(machine(), [saw("working", day(0)), saw("broken", day(4))])
+}
+
+test "the middle 90% of a hundred values leaves out five at each end" {
+  expect range_of(List.filled_by(100, i => 100 - i), 90)
+    == Range { min: 1, low: 6, median: 50, high: 95, max: 100 }
+}
+
+test "a range of one value is that value" {
+  expect range_of([7], each(1, 90, 100)) == Range { min: 7, low: 7, median: 7, high: 7, max: 7 }
+}
+
+test "a range leaves out as much as its percentage allows, and no more" (
+  first: u8,
+  rest: List<u8>,
+  percent: Percent,
+) {
+  values = [first] + rest
+  range = range_of(values, percent)
+  expect range.min == values.min() and range.max == values.max()
+  expect range.low <= range.median <= range.high
+  expect 100 * values.count(value => range.low <= value <= range.high) >= percent * values.size
+  expect 200 * values.count(value => value <= range.low) > (100 - percent) * values.size
+  expect 200 * values.count(value => value >= range.high) > (100 - percent) * values.size
+}
+
+test "a seed repeats its histories, and a larger count adds to them" {
+  few = Sample(breakdown(), 3, 1).histories
+  expect few.size == 3 and few[0] != few[1]
+  expect Sample(breakdown(), 5, 1).histories.starts_with(few)
+  expect Sample(breakdown(), 3, 2).histories.all(history => not few.has(history))
+}
+
+test "each state's ranges are of the sample's own histories" {
+  sample = Sample(breakdown(), 20, 1)
+  ranges = sample.ranges()
+  expect ranges.map(each => each.state) == ["working", "worn", "broken"]
+  for position, each in ranges {
+    // This machine passes through each state once, in order.
+    times = sample.histories.map(history => history.stays[position].length()).sorted()
+    expect each.time
+      == Range { min: times[0], low: times[1], median: times[9], high: times[18], max: times[19] }
+    expect each.visits == Range { min: 1, low: 1, median: 1, high: 1, max: 1 }
+  }
+
+  expect sample.ranges(100).all(each => each.time.low == each.time.min)
+}
+
+test "a state that no history visits has ranges of zero, and a misspelled one has none" {
+  sample = Sample(Posterior(machine(), [saw("worn", day(0)), saw("broken", day(4))]), 10, 1)
+  working = sample.ranges_for("working")
+  expect working.time.max == 0s and working.visits.max == 0
+  expect sample.ranges_for("wroking") fails UnknownState { name: "wroking" }
+}
