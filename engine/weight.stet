@@ -47,14 +47,24 @@ pub fn total(count: Int, weight_of: fn(Int) -> Weight) -> Weight {
 // total. It only looks at the options up to the one that it picks, so put the likeliest first.
 pub fn pick(edit rng: Rng, count: Int, sum: Weight, weight_of: fn(Int) -> Weight) -> Int {
   :log(scale) = sum else panic("there's no option to pick")
-  var left = rng.float(), latest: Int? = none
+  var left = rng.float()
   for option in 0..count {
     :log(term) = weight_of(option) else continue
     left -= (term - scale).exp()
     if left < 0.0 { return option }
-    latest = option
   }
 
-  // Rounding left the shares just short of 1.
-  latest else panic("the sum is possible, so one of its options is")
+  // Rounding left the shares short of 1. What's over goes to the option that it distorts least.
+  likeliest(count, weight_of) else panic("the sum is possible, so one of its options is")
+}
+
+fn likeliest(count: Int, weight_of: fn(Int) -> Weight) -> Int? {
+  var best: Int? = none, largest = 0.0
+  for option in 0..count {
+    if weight_of(option) is :log(term) and (best is none or term > largest) {
+      (best, largest) = (option, term)
+    }
+  }
+
+  best
 }

@@ -32,3 +32,9 @@ test "an impossible option isn't picked when the shares fall short of the sum" {
   var rng = random.new(1)
   expect pick(edit rng, 2, Weight.of(1.0), option => weights[option]) == 0
 }
+
+test "when the shares fall short of the sum, the likeliest option makes up the difference" {
+  weights = [Weight.of(1e-90), Weight.of(1e-30), Weight.of(1e-60)]
+  var rng = random.new(1)
+  expect pick(edit rng, 3, Weight.of(1.0), option => weights[option]) == 1
+}
