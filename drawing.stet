@@ -1,6 +1,7 @@
 // Draws a history in two passes. The first samples the state at each waypoint, from the last back
 // to the first, and the second fills in the jumps between them.
 import random { Rng }
+import ./engine/span
 import ./engine/weight
 import ./filter { Waypoint }
 import ./history { History }
@@ -47,6 +48,9 @@ fn sample_backward(edit rng: Rng, model: Model, waypoints: [Waypoint]) -> List<D
 // Extends a history by a span that has at least one jump, by halving it until each jump has a
 // microsecond to itself. So the work depends on the jumps that are made, and not on the rates.
 fn fill_jumps(edit history: History, edit rng: Rng, model: Model, level: Int, from: Int, to: Int) {
+  require 0 <= level <= span.longest_level
+  decreases level
+
   if level == 0 {
     history.jump_to(model.states[to])
     return

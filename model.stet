@@ -36,9 +36,21 @@ pub type Model {
   pub readonly rates: List<Rate>,
   internal readonly spans: Frozen<List<Span>>,
 }
+  claim @states.size > 0 and are_distinct(@states)
+  claim span.is_ladder(@spans, @states.size)
+  // One microsecond can hold just the jumps that the rates permit.
+  claim every from in 0..@states.size {
+    every to in 0..@states.size {
+      @spans[0].can_move(from, to) == has_rate(@rates, @states[from], @states[to])
+    }
+  }
 
 // A jump is permitted only if it has a rate, and that rate isn't 0.
 pub fn Model.new(take states: List<Text>, take rates: List<Rate>) -> Model fails ModelError {
+  claim if succeeds {
+    result.states == old states and identical(result.rates, old rates)
+  }
+
   check_states(states)
   check_rates(states, rates)
 
@@ -49,10 +61,14 @@ pub fn Model.new(take states: List<Text>, take rates: List<Rate>) -> Model fails
 }
 
 pub fn Model.permits(self, from: Str, to: Str) -> Bool {
+  claim result == has_rate(@rates, from, to)
+
   @rates.any(rate => rate.from == from and rate.to == to and rate.times > 0.0)
 }
 
 fn check_states(states: [Text]) fails ModelError {
+  claim succeeds == (states.size > 0 and are_distinct(states))
+
   if states.is_empty() { fail :no_states }
   for index, state in states {
     if states[..index].has(state) { fail :repeated_state(state) }
@@ -76,6 +92,8 @@ fn check_rates(states: [Text], rates: [Rate]) fails ModelError {
 
 // The chance that a state isn't left in one microsecond.
 fn chance_of_staying(state: Str, rates: [Rate]) -> Weight fails ModelError {
+  claim if succeeds { result.is_possible() }
+
   var leaving = 0.0
   for rate in rates {
     if rate.from == state { leaving += rate.times / F64(rate.per.micros()) }
@@ -87,6 +105,11 @@ fn chance_of_staying(state: Str, rates: [Rate]) -> Weight fails ModelError {
 
 // The chance of jumping to each of the states in one microsecond.
 fn chances_of_jumping(from: Str, states: [Text], rates: [Rate]) -> List<Weight> {
+  claim result.size == states.size
+  claim every to in 0..states.size {
+    result[to].is_possible() == has_rate(rates, from, states[to])
+  }
+
   exits = rates.filter(rate => rate.from == from and rate.times > 0.0)
   states.map(to => {
     rate = exits.first_where(exit => exit.to == to) else return :zero
@@ -94,4 +117,14 @@ fn chances_of_jumping(from: Str, states: [Text], rates: [Rate]) -> List<Weight> 
     // The logarithms are taken first, since the quotient of a tiny rate could round to 0.
     :log(rate.times.ln() - F64(rate.per.micros()).ln())
   })
+}
+
+pub spec fn has_rate(rates: [Rate], from: Str, to: Str) -> Bool {
+  any rate in rates { rate.from == from and rate.to == to and rate.times > 0.0 }
+}
+
+pub spec fn are_distinct(states: [Text]) -> Bool {
+  every j in 0..states.size {
+    every i in 0..j { states[i] != states[j] }
+  }
 }

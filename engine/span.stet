@@ -15,6 +15,8 @@ pub type Span {
   // For each first and last state, the chance of getting there by at least one jump.
   pub readonly moves: List<List<Weight>>,
 }
+  claim is_square(@moves, @stays.size)
+  claim every stay in @stays { stay.is_possible() }
 
 // How the system came to be in its state at the end of a span.
 pub type Arrival = stayed | moved_from(Int)
@@ -29,13 +31,35 @@ pub const longest_level = 60
 // Returns the spans of every length, where the one at level k lasts for 2^k microseconds. It's
 // given the chances of each state being kept, and of each jump being made, in one microsecond.
 pub fn ladder(take stays: List<Weight>, take jumps: List<List<Weight>>) -> List<Span> {
+  proved require is_square(jumps, stays.size)
+  proved require every stay in stays { stay.is_possible() }
+  claim is_ladder(result, (old stays).size)
+  claim identical(result[0].moves, old jumps)
+
   var spans: List<Span> = [Span { length: 1us, stays, moves: jumps }]
-  for level in 0..longest_level { spans.push(spans[level].doubled()) }
+  for level in 0..longest_level {
+    invariant spans.size == level + 1 and identical(spans[0].moves, old jumps)
+    invariant every k, each in spans {
+      each.length.micros() == 1 << k and each.stays.size == (old stays).size
+    }
+
+    invariant every k in 1..spans.size { spans[k].doubles(spans[k - 1]) }
+
+    spans.push(spans[level].doubled())
+  }
+
   spans
 }
 
 // Turns the weight of each state at the start of this span into its weight at the end.
 pub fn Span.carry(self, before: [Weight]) -> List<Weight> {
+  require before.size == @stays.size
+  claim result.size == before.size
+  claim every to in 0..result.size {
+    result[to].is_possible()
+      == any from in 0..before.size { before[from].is_possible() and @can_reach(from, to) }
+  }
+
   List.filled_by(@stays.size, to => @arrivals(before, to))
 }
 
@@ -47,12 +71,29 @@ pub fn Span.draw_arrival(
   after: [Weight],
   to: Int,
 ) -> Arrival {
+  require before.size == @stays.size, 0 <= to < before.size
+  claim match result {
+    :stayed => before[to].is_possible()
+    :moved_from(from) => @can_move(from, to) and before[from].is_possible()
+  }
+
   Arrival.numbered(weight.pick(edit rng, @stays.size + 1, after[to], option => {
     @arrival_weight(before, to, Arrival.numbered(option))
   }))
 }
 
 fn Span.arrivals(self, before: [Weight], to: Int) -> Weight {
+  require before.size == @stays.size, 0 <= to < before.size
+  claim result.is_possible()
+    == any from in 0..before.size { before[from].is_possible() and @can_reach(from, to) }
+
+  prove every from in 0..before.size { Arrival.numbered(from + 1) == :moved_from(from) }
+  prove @arrival_weight(before, to, Arrival.numbered(0)).is_possible() == before[to].is_possible()
+  prove every from in 0..before.size {
+    @arrival_weight(before, to, Arrival.numbered(from + 1)).is_possible()
+      == (before[from].is_possible() and @can_move(from, to))
+  }
+
   weight.total(@stays.size + 1, option => @arrival_weight(before, to, Arrival.numbered(option)))
 }
 
@@ -69,12 +110,20 @@ fn Span.arrival_weight(self, before: [Weight], to: Int, arrival: Arrival) -> Wei
 
 // Draws which halves of this span have jumps, given that it has some and what its ends are.
 pub fn Span.draw_split(self, edit rng: Rng, half: Span, from: Int, to: Int) -> Split {
+  require half.stays.size == @stays.size, 0 <= from < @stays.size, 0 <= to < @stays.size
+  claim match result {
+    :first_half | :second_half => half.can_move(from, to)
+    :both_halves(middle) => half.can_move(from, middle) and half.can_move(middle, to)
+  }
+
   Split.numbered(weight.pick(edit rng, @stays.size + 2, @moves[from][to], option => {
     half.split_weight(from, to, Split.numbered(option))
   }))
 }
 
 fn Span.doubled(self) -> Span {
+  claim result.length == @length * 2 and result.doubles(self)
+
   count = @stays.size
   Span {
     length: @length * 2,
@@ -84,6 +133,15 @@ fn Span.doubled(self) -> Span {
 }
 
 fn Span.moves_in_two(self, from: Int, to: Int) -> Weight {
+  require 0 <= from < @stays.size, 0 <= to < @stays.size
+  claim result.is_possible() == @can_move_in_two(from, to)
+
+  prove @split_weight(from, to, Split.numbered(0)).is_possible() == @can_move(from, to)
+  prove every middle in 0..@stays.size {
+    @split_weight(from, to, Split.numbered(middle + 2)).is_possible()
+      == (@can_move(from, middle) and @can_move(middle, to))
+  }
+
   weight.total(@stays.size + 2, option => @split_weight(from, to, Split.numbered(option)))
 }
 
@@ -102,4 +160,35 @@ fn Span.split_weight(self, from: Int, to: Int, split: Split) -> Weight {
     :first_half => @moves[from][to].times(@stays[to])
     :both_halves(middle) => @moves[from][middle].times(@moves[middle][to])
   }
+}
+
+// The claims are about what's possible, and not how likely it is. These are their terms.
+
+pub spec fn Span.can_move(self, from: Int, to: Int) -> Bool {
+  0 <= from < @stays.size and 0 <= to < @stays.size and @moves[from][to].is_possible()
+}
+
+pub spec fn Span.can_reach(self, from: Int, to: Int) -> Bool { from == to or @can_move(from, to) }
+
+pub spec fn Span.can_move_in_two(self, from: Int, to: Int) -> Bool {
+  @can_move(from, to)
+    or any middle in 0..@stays.size { @can_move(from, middle) and @can_move(middle, to) }
+}
+
+pub spec fn Span.doubles(self, half: Span) -> Bool {
+  @stays.size == half.stays.size and every from in 0..@stays.size {
+    every to in 0..@stays.size { @can_move(from, to) == half.can_move_in_two(from, to) }
+  }
+}
+
+pub spec fn is_ladder(spans: [Span], state_count: Int) -> Bool {
+  spans.size == longest_level + 1
+    and (every level, each in spans {
+      each.length.micros() == 1 << level and each.stays.size == state_count
+    })
+    and every level in 1..spans.size { spans[level].doubles(spans[level - 1]) }
+}
+
+pub spec fn is_square(rows: [List<Weight>], size: Int) -> Bool {
+  rows.size == size and every row in rows { row.size == size }
 }

@@ -26,9 +26,13 @@ pub fn Weight.share_of(self, sum: Weight) -> Weight {
 
 // Adds up the weights of the options from 0 to count - 1.
 pub fn total(count: Int, weight_of: fn(Int) -> Weight) -> Weight {
+  claim result.is_possible() == any option in 0..count { weight_of(option).is_possible() }
+
   // The sum is kept as a multiple of the largest term so far.
   var largest: F64? = none, multiple = 1.0
   for option in 0..count {
+    invariant (largest is not none) == any earlier in 0..option { weight_of(earlier).is_possible() }
+
     :log(term) = weight_of(option) else continue
     match largest {
       none => largest = term
@@ -46,6 +50,8 @@ pub fn total(count: Int, weight_of: fn(Int) -> Weight) -> Weight {
 // Picks one of the options from 0 to count - 1, each as often as its share of `sum`, which is their
 // total. It only looks at the options up to the one that it picks, so put the likeliest first.
 pub fn pick(edit rng: Rng, count: Int, sum: Weight, weight_of: fn(Int) -> Weight) -> Int {
+  claim 0 <= result < count and weight_of(result).is_possible()
+
   :log(scale) = sum else panic("there's no option to pick")
   var left = rng.float()
   for option in 0..count {
@@ -59,8 +65,12 @@ pub fn pick(edit rng: Rng, count: Int, sum: Weight, weight_of: fn(Int) -> Weight
 }
 
 fn likeliest(count: Int, weight_of: fn(Int) -> Weight) -> Int? {
+  claim if result is some(option) { 0 <= option < count and weight_of(option).is_possible() }
+
   var best: Int? = none, largest = 0.0
   for option in 0..count {
+    invariant if best is some(found) { 0 <= found < count and weight_of(found).is_possible() }
+
     if weight_of(option) is :log(term) and (best is none or term > largest) {
       (best, largest) = (option, term)
     }
