@@ -1,4 +1,5 @@
 // One way that things may have gone, as a list of stays.
+import ./model { Rate }
 
 // A stay includes its start, and ends at the jump that starts the next. The last one includes its
 // end as well, and is just that moment if the history ends with a jump.
@@ -7,6 +8,14 @@ pub data Stay { state: Text, start: Moment, end: Moment }
 pub fn Stay.length(self) -> Duration { @end - @start }
 
 pub type History { states: Frozen<List<Text>>, pub readonly stays: List<Stay> }
+  claim @stays.size > 0 and every stay in @stays { stay.start <= stay.end }
+  // Jumps come at increasing times, and the stays have no gaps or overlaps.
+  claim every i in 1..@stays.size {
+    @stays[i - 1].start < @stays[i].start and @stays[i - 1].end == @stays[i].start
+  }
+  claim every j in 0..@stays.size {
+    every i in 0..j { @stays[i].end <= @stays[j].start }
+  }
 
 // A misspelled state is refused, since a total of 0 would pass for an answer.
 pub data UnknownState { name: Text }
@@ -21,6 +30,15 @@ pub fn History.end(self) -> Moment { @stays[@stays.size - 1].end }
 
 // Returns none for a time that's outside the history's period.
 pub fn History.state_at(self, at: Moment) -> Str? {
+  claim (result is not none) == (@start() <= at <= @end())
+  claim every i in 0..@stays.size {
+    if @covers(i, at) { result == @stays[i].state }
+  }
+
+  claim if result is not none {
+    any i in 0..@stays.size { @covers(i, at) }
+  }
+
   if at < @start() or at > @end() { return none }
   @stays[@stays.partition_point(stay => stay.start <= at) - 1].state
 }
@@ -43,13 +61,57 @@ pub fn History.visits_to(self, state: Str) -> Int fails UnknownState {
 
 // A history starts as a single moment, and grows at its end.
 internal fn History.starting(take states: Frozen<List<Text>>, state: Str, at: Moment) -> History {
+  claim result.stays.size == 1 and result.start() == at and result.end() == at
+  claim result.last_state() == state and result.state_at(at) == state
+
   History { states, stays: [Stay { state, start: at, end: at }] }
 }
 
-internal fn History.stay_for(edit self, length: Duration) { @stays[@stays.size - 1].end += length }
+internal fn History.stay_for(edit self, length: Duration) {
+  require length >= 0s
+  claim @continues(old self) and @last_state() == (old self).last_state()
+  claim @end() == (old self).end() + length
+  claim every rates: List<Rate> {
+    if (old self).follows(rates) { @follows(rates) }
+  }
+
+  @stays[@stays.size - 1].end += length
+}
 
 // Stays for one more microsecond, and then jumps.
 internal fn History.jump_to(edit self, state: Str) {
+  require @end() < @end() + 1us
+  claim @continues(old self) and @last_state() == state
+  claim @end() == (old self).end() + 1us
+  claim every rates: List<Rate> {
+    if (old self).follows(rates) and model.has_rate(rates, (old self).last_state(), state) {
+      @follows(rates)
+    }
+  }
+
   @stay_for(1us)
   @stays.push(Stay { state, start: @end(), end: @end() })
+}
+
+// These are the terms of the claims.
+
+// Whether the stay at a position includes a moment.
+pub spec fn History.covers(self, index: Int, at: Moment) -> Bool {
+  @stays.get(index) is some(stay)
+    and stay.start <= at
+    and (at < stay.end or (at == stay.end and index == @stays.size - 1))
+}
+
+// Whether every jump is a permitted one.
+pub spec fn History.follows(self, rates: [Rate]) -> Bool {
+  every i in 1..@stays.size { model.has_rate(rates, @stays[i - 1].state, @stays[i].state) }
+}
+
+pub spec fn History.last_state(self) -> Str { @stays[@stays.size - 1].state }
+
+// Whether this history only adds to the end of another.
+pub spec fn History.continues(self, earlier: History) -> Bool {
+  @start() == earlier.start() and every at: Moment {
+    if at <= earlier.end() { @state_at(at) == earlier.state_at(at) }
+  }
 }
