@@ -3,7 +3,7 @@
 import random { Rng }
 import ./engine/span
 import ./engine/weight
-import ./filter { Waypoint }
+import ./filter { Step, Waypoint }
 import ./history { History }
 import ./model { Model }
 
@@ -11,9 +11,25 @@ import ./model { Model }
 data Drawn { state: Int, has_moved: Bool }
 
 pub fn draw(edit rng: Rng, model: Model, waypoints: [Waypoint]) -> History {
+  proved require filter.is_chain(waypoints, model)
+  claim result.start() == waypoints[0].at and result.end() == waypoints[waypoints.size - 1].at
+  claim result.follows(model.rates)
+  claim every waypoint in waypoints {
+    any state in 0..model.states.size {
+      waypoint.may_be_in(state) and result.state_at(waypoint.at) == model.states[state]
+    }
+  }
+
   drawn = sample_backward(edit rng, model, waypoints)
   var history = History.starting(model.states, model.states[drawn[0].state], waypoints[0].at)
   for index in 1..waypoints.size {
+    invariant history.start() == waypoints[0].at and history.end() == waypoints[index - 1].at
+    invariant history.follows(model.rates)
+      and history.last_state() == model.states[drawn[index - 1].state]
+    invariant every i in 0..index {
+      history.state_at(waypoints[i].at) == model.states[drawn[i].state]
+    }
+
     :waited(level) = waypoints[index].step else continue
     if drawn[index].has_moved {
       fill_jumps(edit history, edit rng, model, level, drawn[index - 1].state, drawn[index].state)
@@ -26,11 +42,25 @@ pub fn draw(edit rng: Rng, model: Model, waypoints: [Waypoint]) -> History {
 }
 
 fn sample_backward(edit rng: Rng, model: Model, waypoints: [Waypoint]) -> List<Drawn> {
+  proved require filter.is_chain(waypoints, model)
+  claim result.size == waypoints.size
+  claim every i in 0..result.size { waypoints[i].may_be_in(result[i].state) }
+  claim every i in 1..result.size {
+    result[i].can_follow(result[i - 1], waypoints[i].step, model)
+  }
+
   final = waypoints[waypoints.size - 1].belief
   sum = weight.total(final.size, each => final[each])
   var state = weight.pick(edit rng, final.size, sum, each => final[each])
   var drawn = List.filled(waypoints.size, Drawn { state, has_moved: false })
   for index in reverse 1..waypoints.size {
+    invariant drawn.size == waypoints.size and drawn[index - 1].state == state
+    invariant every i in 0..index { not drawn[i].has_moved }
+    invariant every i in index - 1..drawn.size { waypoints[i].may_be_in(drawn[i].state) }
+    invariant every i in index..drawn.size {
+      drawn[i].can_follow(drawn[i - 1], waypoints[i].step, model)
+    }
+
     if waypoints[index].step is :waited(level) {
       (before, after) = (waypoints[index - 1].belief[..], waypoints[index].belief[..])
       if model.spans[level].draw_arrival(edit rng, before, after, state) is :moved_from(from) {
@@ -49,6 +79,13 @@ fn sample_backward(edit rng: Rng, model: Model, waypoints: [Waypoint]) -> List<D
 // microsecond to itself. So the work depends on the jumps that are made, and not on the rates.
 fn fill_jumps(edit history: History, edit rng: Rng, model: Model, level: Int, from: Int, to: Int) {
   require 0 <= level <= span.longest_level
+  proved require model.spans[level].can_move(from, to)
+  proved require history.follows(model.rates) and history.last_state() == model.states[from]
+  proved require (history.end() + model.spans[level].length) - history.end()
+    == model.spans[level].length
+  claim history.follows(model.rates) and history.last_state() == model.states[to]
+  claim history.continues(old history)
+    and history.end() == (old history).end() + model.spans[level].length
   decreases level
 
   if level == 0 {
@@ -71,4 +108,11 @@ fn fill_jumps(edit history: History, edit rng: Rng, model: Model, level: Int, fr
       fill_jumps(edit history, edit rng, model, level - 1, middle, to)
     }
   }
+}
+
+spec fn Drawn.can_follow(self, before: Drawn, step: Step, model: Model) -> Bool {
+  if not @has_moved { return @state == before.state }
+  step is :waited(level)
+    and model.spans.get(level) is some(wait)
+    and wait.can_move(before.state, @state)
 }

@@ -13,13 +13,22 @@ pub data Waypoint { at: Moment, step: Step, belief: List<Weight> }
 // Returns a waypoint for each observation, and for each of the spans that make up the gaps.
 pub fn forward(model: Model, observations: [Observation]) -> List<Waypoint> fails EvidenceError {
   require not observations.is_empty()
+  claim if succeeds {
+    is_chain(result, model) and heeds_all(result, model, observations)
+  }
 
   order = observations.sorted_indexes((a, b) => a.at < b.at)
   belief = model.states.map(_ => Weight.of(1.0))
   var waypoints: List<Waypoint> = [
     Waypoint { at: observations[order[0]].at, step: :started, belief },
   ]
-  for index in order {
+  for done, index in order {
+    invariant is_chain(waypoints, model) and waypoints[0].at == observations[order[0]].at
+    invariant waypoints[waypoints.size - 1].at == observations[order[max(done - 1, 0)]].at
+    invariant every k in 0..done {
+      any waypoint in waypoints { waypoint.heeds(model, observations[order[k]]) }
+    }
+
     observation = observations[index]
     wait_until(edit waypoints, model, observation.at)
     weighed =
@@ -32,19 +41,40 @@ pub fn forward(model: Model, observations: [Observation]) -> List<Waypoint> fail
 
 // Fills the gap with as few spans as possible, which is one for each bit of its length.
 fn wait_until(edit waypoints: List<Waypoint>, model: Model, end: Moment) {
-  for level in reverse 0..=span.longest_level {
+  proved require is_chain(waypoints, model) and waypoints[waypoints.size - 1].at <= end
+  claim is_chain(waypoints, model) and waypoints[waypoints.size - 1].at == end
+  claim keeps(waypoints, old waypoints)
+
+  for level in reverse 0..model.spans.size {
+    invariant is_chain(waypoints, model) and keeps(waypoints, old waypoints)
+    invariant 0 <= (end - waypoints[waypoints.size - 1].at).micros() < 1 << level
+
     latest = waypoints[waypoints.size - 1]
     if model.spans[level].length <= end - latest.at { waypoints.push(waited(latest, model, level)) }
   }
 }
 
 fn waited(before: Waypoint, model: Model, level: Int) -> Waypoint {
+  require 0 <= level <= span.longest_level, before.belief.size == model.states.size
+  claim result.at == before.at + model.spans[level].length and result.step == :waited(level)
+  claim result.belief.size == model.states.size
+
   wait = model.spans[level]
   Waypoint { at: before.at + wait.length, step: :waited(level), belief: wait.carry(before.belief) }
 }
 
 // Returns none if the observation rules out every state that was possible.
 fn observed(before: Waypoint, model: Model, observation: Observation) -> Waypoint? {
+  require before.belief.size == model.states.size
+  claim if result is some(after) {
+    after.at == before.at and after.step == :observed and after.belief.size == model.states.size
+  }
+
+  claim every state in 0..model.states.size {
+    (result is some(after) and after.may_be_in(state))
+      == (before.may_be_in(state) and observation.seen.allows(model.states[state]))
+  }
+
   weights = List.filled_by(model.states.size, state => {
     before.belief[state].times(observation.seen.likelihood(model.states[state]))
   })
@@ -54,4 +84,49 @@ fn observed(before: Waypoint, model: Model, observation: Observation) -> Waypoin
 
   // Without rescaling, the logarithms would grow with each observation, and lose their precision.
   Waypoint { at: before.at, step: :observed, belief: weights.map(each => each.share_of(sum)) }
+}
+
+// These are the terms of the claims.
+
+pub spec fn Waypoint.may_be_in(self, state: Int) -> Bool {
+  @belief.get(state) is some(chance) and chance.is_possible()
+}
+
+// Whether this waypoint is at an observation's time, and rules out all that it does.
+pub spec fn Waypoint.heeds(self, model: Model, observation: Observation) -> Bool {
+  @at == observation.at and every state in 0..model.states.size {
+    if @may_be_in(state) { observation.seen.allows(model.states[state]) }
+  }
+}
+
+// Whether a wait takes as long as its span, and any other step takes no time and only rules states
+// out.
+pub spec fn Waypoint.comes_after(self, before: Waypoint, model: Model) -> Bool {
+  if @step is :waited(level) {
+    0 <= level < model.spans.size and @at - before.at == model.spans[level].length
+  } else {
+    @at == before.at and every state in 0..model.states.size {
+      if @may_be_in(state) { before.may_be_in(state) }
+    }
+  }
+}
+
+pub spec fn is_chain(waypoints: [Waypoint], model: Model) -> Bool {
+  waypoints.size > 0
+    and (every waypoint in waypoints { waypoint.belief.size == model.states.size })
+    and every i in 1..waypoints.size { waypoints[i].comes_after(waypoints[i - 1], model) }
+}
+
+// Whether the waypoints run from one observation to another, and heed them all.
+pub spec fn heeds_all(waypoints: [Waypoint], model: Model, observations: [Observation]) -> Bool {
+  waypoints.size > 0
+    and (any observation in observations { observation.at == waypoints[0].at })
+    and (any observation in observations { observation.at == waypoints[waypoints.size - 1].at })
+    and every observation in observations {
+      any waypoint in waypoints { waypoint.heeds(model, observation) }
+    }
+}
+
+spec fn keeps(longer: [Waypoint], shorter: [Waypoint]) -> Bool {
+  shorter.size <= longer.size and every i in 0..shorter.size { identical(longer[i], shorter[i]) }
 }

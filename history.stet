@@ -1,5 +1,6 @@
 // One way that things may have gone, as a list of stays.
 import ./model { Rate }
+import ./observation { Observation }
 
 // A stay includes its start, and ends at the jump that starts the next. The last one includes its
 // end as well, and is just that moment if the history ends with a jump.
@@ -105,6 +106,10 @@ pub spec fn History.covers(self, index: Int, at: Moment) -> Bool {
 // Whether every jump is a permitted one.
 pub spec fn History.follows(self, rates: [Rate]) -> Bool {
   every i in 1..@stays.size { model.has_rate(rates, @stays[i - 1].state, @stays[i].state) }
+}
+
+pub spec fn History.agrees_with(self, observation: Observation) -> Bool {
+  @state_at(observation.at) is some(state) and observation.seen.allows(state)
 }
 
 pub spec fn History.last_state(self) -> Str { @stays[@stays.size - 1].state }

@@ -45,6 +45,8 @@ pub fn Evidence.allows(self, state: Str) -> Bool {
 }
 
 internal fn Evidence.likelihood(self, state: Str) -> Weight {
+  claim result.is_possible() == @allows(state)
+
   :likelihoods(pairs) = self else return Weight.of(if @allows(state) { 1.0 } else { 0.0 })
   for (name, likelihood) in pairs {
     if name == state and likelihood > 0.0 { return Weight.of(likelihood) }
@@ -55,6 +57,8 @@ internal fn Evidence.likelihood(self, state: Str) -> Weight {
 
 // Refuses observations that are malformed. They may still turn out to be impossible.
 internal fn check(observations: [Observation], states: [Text]) fails EvidenceError {
+  claim if succeeds { observations.size > 0 }
+
   if observations.is_empty() { fail :no_observations }
   for index, observation in observations {
     match observation.seen {

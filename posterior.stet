@@ -11,10 +11,15 @@ pub type Posterior {
   pub readonly observations: List<Observation>,
   waypoints: List<Waypoint>,
 }
+  claim filter.is_chain(@waypoints, @model) and filter.heeds_all(@waypoints, @model, @observations)
 
 // The observations can be in any order. Those at the same moment are taken in the order given.
 pub fn Posterior.new(take model: Model, take observations: List<Observation>) -> Posterior
     fails EvidenceError {
+  claim if succeeds {
+    identical(result.model, old model) and identical(result.observations, old observations)
+  }
+
   observation.check(observations, model.states)
   waypoints = filter.forward(model, observations)
   Posterior { model, observations, waypoints }
@@ -27,4 +32,16 @@ pub fn Posterior.start(self) -> Moment { @waypoints[0].at }
 pub fn Posterior.end(self) -> Moment { @waypoints[@waypoints.size - 1].at }
 
 // Draws one history, each as often as the model and the observations make it likely.
-pub fn Posterior.draw(self, edit rng: Rng) -> History { drawing.draw(edit rng, @model, @waypoints) }
+pub fn Posterior.draw(self, edit rng: Rng) -> History {
+  claim @is_explained_by(result)
+
+  drawing.draw(edit rng, @model, @waypoints)
+}
+
+// The rules for a drawn history. That its stays have no gaps or overlaps is a claim of its type.
+pub spec fn Posterior.is_explained_by(self, history: History) -> Bool {
+  history.follows(@model.rates)
+    and (every observation in @observations { history.agrees_with(observation) })
+    and (any observation in @observations { observation.at == history.start() })
+    and (any observation in @observations { observation.at == history.end() })
+}

@@ -17,6 +17,9 @@ pub data StateRanges { state: Text, time: Range<Duration>, visits: Range<Int> }
 
 // Draws independent histories. A seed always gives the same ones, and a larger count adds to them.
 pub fn Sample.new(posterior: Posterior, count: HistoryCount, seed: Int) -> Sample {
+  claim result.histories.size == count
+  claim every history in result.histories { posterior.is_explained_by(history) }
+
   var histories = List<History>()
   for index in 0..count {
     var rng = random.stream(seed, index)
