@@ -1,5 +1,5 @@
 // One way that things may have gone, as a list of stays.
-import ./model { Rate }
+import ./model { Model, Rate }
 import ./observation { Observation }
 
 // A stay includes its start, and ends at the jump that starts the next. The last one includes its
@@ -106,6 +106,18 @@ pub spec fn History.covers(self, index: Int, at: Moment) -> Bool {
 // Whether every jump is a permitted one.
 pub spec fn History.follows(self, rates: [Rate]) -> Bool {
   every i in 1..@stays.size { model.has_rate(rates, @stays[i - 1].state, @stays[i].state) }
+}
+
+// Whether a model could produce this history.
+pub spec fn History.obeys(self, rules: Model) -> Bool {
+  @follows(rules.rates) and every stay in @stays { rules.states.has(stay.state) }
+}
+
+// Whether it agrees with the observation at a position, and with all that come before that one.
+pub spec fn History.agrees_through(self, observations: [Observation], last: Int) -> Bool {
+  observations.get(last) is some(final) and every index, each in observations {
+    if each.at < final.at or (each.at == final.at and index <= last) { @agrees_with(each) }
+  }
 }
 
 pub spec fn History.agrees_with(self, observation: Observation) -> Bool {

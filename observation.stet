@@ -58,6 +58,7 @@ internal fn Evidence.likelihood(self, state: Str) -> Weight {
 // Refuses observations that are malformed. They may still turn out to be impossible.
 internal fn check(observations: [Observation], states: [Text]) fails EvidenceError {
   claim if succeeds { observations.size > 0 }
+  claim never (fails :impossible(_))
 
   if observations.is_empty() { fail :no_observations }
   for index, observation in observations {
