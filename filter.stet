@@ -1,8 +1,9 @@
 // Forward filtering, which weighs each state by the observations up to each point in time.
+part proofs/filter
+
 import ./engine/span
 import ./engine/weight { Weight }
 import ./history { History }
-import ./reach
 import ./model { Model }
 import ./observation { EvidenceError, Observation }
 
@@ -28,12 +29,12 @@ pub fn forward(model: Model, observations: [Observation]) -> List<Waypoint> fail
   ]
   for done, index in order {
     invariant is_chain(waypoints, model) and waypoints[0].at == observations[order[0]].at
-    invariant waypoints[waypoints.size - 1].at == observations[order[max(done - 1, 0)]].at
+    invariant latest(waypoints).at == observations[order[max(done - 1, 0)]].at
     invariant every history: History {
       if history.obeys(model)
           and history.start() <= waypoints[0].at
           and (every k in 0..done { history.agrees_with(observations[order[k]]) }) {
-        waypoints[waypoints.size - 1].admits(history, model)
+        latest(waypoints).admits(history, model)
       }
     }
 
@@ -45,47 +46,40 @@ pub fn forward(model: Model, observations: [Observation]) -> List<Waypoint> fail
     wait_until(edit waypoints, model, observation.at)
     prove every history: History {
       if history.obeys(model) and history.agrees_through(observations, index) {
-        waypoints[waypoints.size - 1].may_be_in(reach.position_at(model, history, observation.at))
-          and observation.seen.allows(
-            model.states[reach.position_at(model, history, observation.at)]
-          )
+        latest(waypoints).admits(history, model) and history.agrees_with(observation)
       }
     } by {
       prove every k in 0..=done { history.agrees_with(observations[order[k]]) }
-      prove history.agrees_with(observations[order[0]]) and history.agrees_with(observation)
-      prove waypoints[waypoints.size - 1].admits(history, model)
+      prove history.agrees_with(observations[order[0]])
     }
 
-    weighed =
-      observed(waypoints[waypoints.size - 1], model, observation) else fail :impossible(index)
+    weighed = observed(latest(waypoints), model, observation) else fail :impossible(index)
     waypoints.push(weighed)
   }
 
   waypoints
 }
 
+fn latest(waypoints: [Waypoint]) -> read Waypoint {
+  require not waypoints.is_empty()
+
+  waypoints[waypoints.size - 1]
+}
+
 // Fills the gap with as few spans as possible, which is one for each bit of its length.
 fn wait_until(edit waypoints: List<Waypoint>, model: Model, end: Moment) {
-  proved require is_chain(waypoints, model) and waypoints[waypoints.size - 1].at <= end
-  claim is_chain(waypoints, model) and waypoints[waypoints.size - 1].at == end
+  proved require is_chain(waypoints, model) and latest(waypoints).at <= end
+  claim is_chain(waypoints, model) and latest(waypoints).at == end
   claim keeps(waypoints, old waypoints)
-  claim every history: History {
-    if history.obeys(model) and (old waypoints)[old waypoints.size - 1].admits(history, model) {
-      waypoints[waypoints.size - 1].admits(history, model)
-    }
-  }
+  claim latest(waypoints).loses_nothing_of(latest(old waypoints), model)
 
   for level in reverse 0..model.spans.size {
     invariant is_chain(waypoints, model) and keeps(waypoints, old waypoints)
-    invariant 0 <= (end - waypoints[waypoints.size - 1].at).micros() < 1 << level
-    invariant every history: History {
-      if history.obeys(model) and (old waypoints)[old waypoints.size - 1].admits(history, model) {
-        waypoints[waypoints.size - 1].admits(history, model)
-      }
-    }
+    invariant 0 <= (end - latest(waypoints).at).micros() < 1 << level
+    invariant latest(waypoints).loses_nothing_of(latest(old waypoints), model)
 
-    latest = waypoints[waypoints.size - 1]
-    if model.spans[level].length <= end - latest.at { waypoints.push(waited(latest, model, level)) }
+    before = latest(waypoints)
+    if model.spans[level].length <= end - before.at { waypoints.push(waited(before, model, level)) }
   }
 }
 
@@ -93,29 +87,12 @@ fn waited(before: Waypoint, model: Model, level: Int) -> Waypoint {
   require 0 <= level <= span.longest_level, before.belief.size == model.states.size
   claim result.at == before.at + model.spans[level].length and result.step == :waited(level)
   claim result.belief.size == model.states.size
-  claim every history: History {
-    if history.obeys(model)
-        and before.admits(history, model)
-        and result.at - before.at == model.spans[level].length {
-      result.admits(history, model)
-    }
+  claim if result.at - before.at == model.spans[level].length {
+    result.loses_nothing_of(before, model)
   }
 
   wait = model.spans[level]
-  prove every history: History {
-    if history.obeys(model)
-        and before.admits(history, model)
-        and (before.at + wait.length) - before.at == wait.length {
-      every to in 0..model.states.size {
-        if history.state_at(before.at + wait.length) == model.states[to] {
-          any from in 0..model.states.size { before.may_be_in(from) and wait.can_reach(from, to) }
-        }
-      }
-    }
-  } by {
-    reach.spans_cover(model, history, level, before.at, before.at + wait.length)
-  }
-
+  proof wait_loses_nothing(before, model, level, before.at + wait.length)
   Waypoint { at: before.at + wait.length, step: :waited(level), belief: wait.carry(before.belief) }
 }
 
@@ -177,7 +154,7 @@ pub spec fn is_chain(waypoints: [Waypoint], model: Model) -> Bool {
 pub spec fn heeds_all(waypoints: [Waypoint], model: Model, observations: [Observation]) -> Bool {
   waypoints.size > 0
     and (any observation in observations { observation.at == waypoints[0].at })
-    and (any observation in observations { observation.at == waypoints[waypoints.size - 1].at })
+    and (any observation in observations { observation.at == latest(waypoints).at })
     and every observation in observations {
       any waypoint in waypoints { waypoint.heeds(model, observation) }
     }
@@ -188,15 +165,4 @@ pub spec fn is_inexplicable(model: Model, observations: [Observation], index: In
   0 <= index < observations.size and every history: History {
     not (history.obeys(model) and history.agrees_through(observations, index))
   }
-}
-
-// Whether a history has started by this waypoint, and hasn't been ruled out.
-spec fn Waypoint.admits(self, history: History, model: Model) -> Bool {
-  history.start() <= @at and every state in 0..model.states.size {
-    if history.state_at(@at) == model.states[state] { @may_be_in(state) }
-  }
-}
-
-spec fn keeps(longer: [Waypoint], shorter: [Waypoint]) -> Bool {
-  shorter.size <= longer.size and every i in 0..shorter.size { identical(longer[i], shorter[i]) }
 }
