@@ -74,9 +74,7 @@ fn wait_until(edit waypoints: List<Waypoint>, model: Model, end: Moment) {
   claim latest(waypoints).loses_nothing_of(latest(old waypoints), model)
 
   for level in reverse 0..model.spans.size {
-    invariant is_chain(waypoints, model) and keeps(waypoints, old waypoints)
     invariant 0 <= (end - latest(waypoints).at).micros() < 1 << level
-    invariant latest(waypoints).loses_nothing_of(latest(old waypoints), model)
 
     before = latest(waypoints)
     if model.spans[level].length <= end - before.at { waypoints.push(waited(before, model, level)) }

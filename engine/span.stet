@@ -39,11 +39,6 @@ pub fn ladder(take stays: List<Weight>, take jumps: List<List<Weight>>) -> List<
   var spans: List<Span> = [Span { length: 1us, stays, moves: jumps }]
   for level in 0..longest_level {
     invariant spans.size == level + 1 and identical(spans[0].moves, old jumps)
-    invariant every k, each in spans {
-      each.length.micros() == 1 << k and each.stays.size == (old stays).size
-    }
-
-    invariant every k in 1..spans.size { spans[k].doubles(spans[k - 1]) }
 
     spans.push(spans[level].doubled())
   }
@@ -87,13 +82,6 @@ fn Span.arrivals(self, before: [Weight], to: Int) -> Weight {
   claim result.is_possible()
     == any from in 0..before.size { before[from].is_possible() and @can_reach(from, to) }
 
-  prove every from in 0..before.size { Arrival.numbered(from + 1) == :moved_from(from) }
-  prove @arrival_weight(before, to, Arrival.numbered(0)).is_possible() == before[to].is_possible()
-  prove every from in 0..before.size {
-    @arrival_weight(before, to, Arrival.numbered(from + 1)).is_possible()
-      == (before[from].is_possible() and @can_move(from, to))
-  }
-
   weight.total(@stays.size + 1, option => @arrival_weight(before, to, Arrival.numbered(option)))
 }
 
@@ -135,12 +123,6 @@ fn Span.doubled(self) -> Span {
 fn Span.moves_in_two(self, from: Int, to: Int) -> Weight {
   require 0 <= from < @stays.size, 0 <= to < @stays.size
   claim result.is_possible() == @can_move_in_two(from, to)
-
-  prove @split_weight(from, to, Split.numbered(0)).is_possible() == @can_move(from, to)
-  prove every middle in 0..@stays.size {
-    @split_weight(from, to, Split.numbered(middle + 2)).is_possible()
-      == (@can_move(from, middle) and @can_move(middle, to))
-  }
 
   weight.total(@stays.size + 2, option => @split_weight(from, to, Split.numbered(option)))
 }

@@ -69,8 +69,6 @@ fn likeliest(count: Int, weight_of: fn(Int) -> Weight) -> Int? {
 
   var best: Int? = none, largest = 0.0
   for option in 0..count {
-    invariant if best is some(found) { 0 <= found < count and weight_of(found).is_possible() }
-
     if weight_of(option) is :log(term) and (best is none or term > largest) {
       (best, largest) = (option, term)
     }

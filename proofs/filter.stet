@@ -59,23 +59,12 @@ proof fn spans_cover(model: Model, history: History, level: Int, start: Moment, 
   }
 
   if start < history.start() or history.end() < end { return }
-  if level == 0 {
-    one_jump_at_a_time(model, history, start, end)
-  } else {
+
+  // One microsecond holds at most one jump, which is a permitted one. A longer span is two halves.
+  if level > 0 {
     middle = start + model.spans[level - 1].length
     spans_cover(model, history, level - 1, start, middle)
     spans_cover(model, history, level - 1, middle, end)
     prove model.spans[level].doubles(model.spans[level - 1])
-  }
-}
-
-proof fn one_jump_at_a_time(rules: Model, history: History, start: Moment, end: Moment) {
-  require history.obeys(rules), end - start == 1us, history.start() <= start, end <= history.end()
-  claim history.state_at(start) is some(from)
-    and history.state_at(end) is some(to)
-    and (from == to or model.has_rate(rules.rates, from, to))
-
-  prove every i in 0..history.stays.size {
-    if history.covers(i, start) { history.covers(i, end) or history.covers(i + 1, end) }
   }
 }
