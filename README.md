@@ -1,2 +1,78 @@
 # histories
-Draws complete histories of a system that jumps between states, which are consistent with occasional and possibly vague observations.
+A machine was working on Monday and broken on Friday. What may have happened between? Give this package the states, the rates of jumping between them and some dated observations, which may be vague. It draws complete histories, each as often as the evidence makes it likely, and gives ranges for the time spent in each state and the number of visits.
+
+Add it to a program with `stet add PATH/TO/THIS/FOLDER local/histories`, and then:
+
+```stet
+import local/histories { Model, Observation, Posterior, Rate, Sample }
+import time
+
+const day = 24h
+
+fn main() {
+  model = Model(["working", "worn", "broken"], [
+    Rate { from: "working", to: "worn", per: 3 * day },  // Once in three days, on average.
+    Rate { from: "worn", to: "working", per: 2 * day },
+    Rate { from: "worn", to: "broken", times: 0.5, per: day },
+  ])
+
+  monday = time.Date { year: 2027, month: 1, day: 4 }.start_of_day()
+  posterior = Posterior(model, [
+    Observation { at: monday, seen: :certainly("working") },
+    Observation { at: monday + 2 * day, seen: :likelihoods([("working", 0.1), ("worn", 0.7)]) },
+    Observation { at: monday + 4 * day, seen: :certainly("broken") },
+  ])
+
+  sample = Sample(posterior, count: 1000, seed: 1)
+  for stay in sample.histories[0].stays {
+    Console.print("{stay.state} from {stay.start} to {stay.end}")
+  }
+
+  broken = sample.ranges_for("broken", percent: 90)
+  Console.print("broken for {broken.time.low / 1h} to {broken.time.high / 1h} whole hours")
+}
+```
+
+demo/main.stet draws the same week as timelines. Build it with `stet build demo/main.stet -o tmp/demo`, and run `tmp/demo`.
+
+## Calls
+| Call | What it does |
+|-|-|
+| `Model(states, rates)` | Checks a model, or fails with a `ModelError`. A jump is permitted only if it has a rate above 0. |
+| `Posterior(model, observations)` | Weighs observations, given in any order, or fails with an `EvidenceError`. `:impossible(index)` gives the position in your list of the earliest one that no history can explain. |
+| `posterior.draw(edit rng)` | Draws one `History`, with a `random.Rng` of yours. |
+| `Sample(posterior, count, seed)` | Draws independent `histories`. The same seed gives the same ones. |
+| `sample.ranges(percent)`, `sample.ranges_for(state, percent)` | Gives a `Range` of `time` and of `visits`, for every state or for one. A range has `min`, `low`, `median`, `high` and `max`, and at least `percent` of the histories lie from `low` to `high`. That's 90 if it's left out. |
+| `history.stays`, `state_at(moment)`, `time_in(state)`, `visits_to(state)` | Reads a history. Its first stay counts as a visit. A misspelled state fails with `UnknownState`. |
+
+| What was `seen` | Meaning |
+|-|-|
+| `:certainly("worn")` | It was in this state. |
+| `:one_of(["working", "worn"])` | It was in one of these. |
+| `:likelihoods([("working", 0.1), ("worn", 0.7)])` | How likely each state was to produce what was seen. Only the ratios matter, and **a state that's left out is ruled out.** |
+| `:nothing` | Nothing is known. Use it to make histories start earlier or end later. |
+
+Histories run from the earliest observation to the latest. All states are equally likely to begin with, so to give other starting odds, add them as `:likelihoods` at the earliest time. A stay includes its start but not its end, apart from the last, which includes both.
+
+## How it works, and its limits
+The states at the observations, and at a few points between them, are drawn by forward filtering and backward sampling. Each stretch that has jumps is then halved until every jump has its time. No draw is rejected, so rare evidence and very uneven rates cost nothing extra.
+
+- Times are whole microseconds, as a Moment's are, and a history jumps at most once in each. So a state has to last for more than a microsecond on average, and one that lasts for only a few is visibly rounded. Evidence that needs two jumps in one microsecond is impossible.
+- Odds are kept as logarithms, so unlikely evidence never rounds to impossible. But the odds of each choice are only good to about the logarithm's size times 10^-16, which starts to show once a state has had to outlast 10^12 of its mean stays.
+- A history holds every jump, so fast rates over a long period need memory to match.
+- Making a `Model` takes time in proportion to the cube of its number of states, so make one and reuse it.
+
+On the machine that it was written on, a model of 200 states took about 3 seconds to make. A history of a million jumps, 100,000 short histories, and 10 histories through 50,000 observations each took under a second (test/large.stet).
+
+## What's proved
+For any model, observations and seed, and for every history that's returned:
+- Each jump has a rate above 0, and comes later than the one before.
+- At each observation's time, the history is in a state that the observation allows.
+- The stays run from the earliest observation to the latest, without gaps or overlaps.
+
+And if an observation is reported as impossible, no history of the model agrees with both it and those before it. So unlikely evidence is never called impossible.
+
+## What's only tested
+- That the reported observation is the *first* impossible one, and that a history can always be drawn from evidence that's accepted.
+- That histories are drawn with the right odds. These first two are compared with a listing of every history in small worlds, and the odds also with textbook formulas for continuous time.
+- The ranges, the totals of time and visits, which states each kind of evidence allows, and which input is refused as malformed.
