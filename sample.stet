@@ -6,6 +6,8 @@ import ./posterior { Posterior }
 pub type HistoryCount = Int where it >= 1
 pub type Percent = Int where 1 <= it <= 100
 
+const default_percent = 90
+
 pub type Sample { states: Frozen<List<Text>>, pub readonly histories: List<History> }
   where not histories.is_empty()
 
@@ -30,13 +32,13 @@ pub fn Sample.new(posterior: Posterior, count: HistoryCount, seed: Int) -> Sampl
 }
 
 // Returns the ranges for each state, in the model's order.
-pub fn Sample.ranges(self, percent: Percent = 90) -> List<StateRanges> {
+pub fn Sample.ranges(self, percent: Percent = default_percent) -> List<StateRanges> {
   @states.map(state => @ranges_for(state, percent) catch _ {
     panic("it's one of the model's states")
   })
 }
 
-pub fn Sample.ranges_for(self, state: Str, percent: Percent = 90) -> StateRanges
+pub fn Sample.ranges_for(self, state: Str, percent: Percent = default_percent) -> StateRanges
     fails UnknownState {
   StateRanges {
     state,

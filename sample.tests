@@ -1,7 +1,18 @@
+import ./model { Model, Rate }
 import ./tests/machine { day, machine, saw }
 
 fn breakdown() -> Posterior {
   Posterior(machine(), [saw("working", day(0)), saw("broken", day(4))])
+}
+
+// This switch flips so often that its histories differ widely in visits, as well as in time.
+fn flickering() -> Posterior {
+  model = Model(
+    ["on", "off"],
+    [Rate { from: "on", to: "off", per: 3m }, Rate { from: "off", to: "on", per: 6m }],
+  )
+
+  Posterior(model, [saw("on", day(0)), saw("off", day(1))])
 }
 
 test "the middle 90% of a hundred values leaves out five at each end" {
@@ -47,6 +58,44 @@ test "each state's ranges are of the sample's own histories" {
   }
 
   expect sample.ranges(100).all(each => each.time.low == each.time.min)
+}
+
+test "the ranges of both time and visits are for the percentage that was asked for" {
+  sample = Sample(flickering(), 40, 1)
+  (percent, left_out) = each((100, 0), (90, 2), (80, 4), (50, 10), (1, 19))
+  for position, state in ["on", "off"] {
+    stays = sample.histories.map(history => history.stays.filter(stay => stay.state == state))
+    times = stays.map(own => own.sum(stay => (stay.end - stay.start).micros()) * 1us).sorted()
+    visits = stays.map(own => Int(own.size)).sorted()
+    (low, high) = (left_out, 39 - left_out)
+
+    ranges = sample.ranges_for(state, percent)
+    expect ranges.time == Range {
+      min: times[0],
+      low: times[low],
+      median: times[19],
+      high: times[high],
+      max: times[39],
+    }
+
+    expect ranges.visits == Range {
+      min: visits[0],
+      low: visits[low],
+      median: visits[19],
+      high: visits[high],
+      max: visits[39],
+    }
+
+    expect sample.ranges(percent)[position] == ranges
+  }
+}
+
+test "a range is the middle 90% unless another percentage is asked for" {
+  // With 200 histories, each point of the percentage moves both ends of a range.
+  sample = Sample(breakdown(), 200, 1)
+  expect sample.ranges() == sample.ranges(90)
+  expect sample.ranges_for("worn") == sample.ranges_for("worn", 90)
+  expect sample.ranges_for("worn") != sample.ranges_for("worn", each(89, 91))
 }
 
 test "a state that no history visits has ranges of zero, and a misspelled one has none" {
