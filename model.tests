@@ -12,6 +12,15 @@ test "the smallest rate still makes a jump possible" {
   expect model.spans[0].moves[0][1] is :log(log) and log.is_finite()
 }
 
+test "the chance of lasting through each span is exact, however slow the rate" {
+  rate = Rate { ..turns_off, times: each(1.0, 1e-3, 1e-7, 1e-12, 1e-100) }
+  for span in Model(on_off, [rate]).spans {
+    mean_stays = rate.times * span.length.float_seconds() / 3600.0
+    expect span.stays[0] is :log(log) and (log / -mean_stays - 1.0).abs() < 1e-9
+    expect span.moves[0][1] is :log(log) and (log - (-(-mean_stays).expm1()).ln()).abs() < 1e-9
+  }
+}
+
 test "states have to be listed once each" {
   expect Model([], []) fails :no_states
   expect Model(["on", "off", "on"], []) fails :repeated_state("on")

@@ -3,13 +3,15 @@ import random
 import ./machine { day, machine, saw }
 import ./worlds { World }
 
-// The state at each microsecond, read straight from the stays.
-fn path_of(history: History) -> List<Int> {
+const year = 365 * 24h
+
+// The state at each tick, read straight from the stays.
+fn path_of(history: History, tick: Duration) -> List<Int> {
   var path = List<Int>()
   for index, stay in history.stays {
     state = worlds.states.find(stay.state) else panic("it's one of the world's states")
-    is_last = index == history.stays.size - 1
-    path.grow_by(stay.length().micros() + if is_last { 1 } else { 0 }, state)
+    end = if index == history.stays.size - 1 { stay.end + 1us } else { stay.end }
+    while history.start() + path.size * tick < end { path.push(state) }
   }
 
   path
@@ -26,11 +28,11 @@ fn is_plausible(count: Int, mean: F64) -> Bool {
   surprise < 24.0
 }
 
-fn expect_exact_odds(world: World, draws: Int, seed: Int) {
-  paths = world.explanations()
-  posterior = Posterior(world.model(), world.observations())
+fn expect_exact_odds(world: World, draws: Int, seed: Int, tick: Duration = 1us) {
+  paths = world.explanations(tick)
+  posterior = Posterior(world.model(tick), world.observations(tick))
   var rng = random.new(seed), counts = Map<List<Int>, Int>()
-  for _ in 0..draws { counts.increment(path_of(posterior.draw(edit rng))) }
+  for _ in 0..draws { counts.increment(path_of(posterior.draw(edit rng), tick)) }
 
   sum = paths.sum(path => path.weight)
   for path in paths {
@@ -57,6 +59,16 @@ test "the odds hold up over many draws, with vague evidence at both ends and bet
   expect_exact_odds(world, 50_000, 1)
 }
 
+test "the odds are those of unbroken time, whether a jump takes seconds or thousands of years" {
+  world = World {
+    jumps: [[0, 2, 1], [1, 0, 2], [1, 0, 0]],
+    first: (0, :likelihoods([2, 1, 1])),
+    rest: [(4, :anything_but(0)), (3, :likelihoods([1, 0, 2]))],
+  }
+
+  expect_exact_odds(world, 10_000, 1, tick: each(1s, 24h, 3 * year, 200 * year, 3_000 * year))
+}
+
 // Checks the spec's rules for a history, against what the posterior was made from.
 fn expect_sound(history: History, posterior: Posterior) {
   stays = history.stays
@@ -77,11 +89,8 @@ test "histories keep the rules when a small world's gaps are stretched" (
   world: World,
   stretch: u32,
 ) {
-  model = Model(worlds.states, world.model().rates
-    .map(rate => Rate { ..rate, per: rate.per * (Int(stretch) + 1) }))
-  observations = world.observations()
-    .map(each => Observation { ..each, at: worlds.moment(each.at.micros() * (Int(stretch) + 1)) })
-  posterior = Posterior(model, observations) catch :impossible(_) {
+  tick = (Int(stretch) + 1) * 1us
+  posterior = Posterior(world.model(tick), world.observations(tick)) catch :impossible(_) {
     // Longer gaps only give more room for jumps.
     expect world.first_impossible() is not none
     return
@@ -101,10 +110,11 @@ fn expect_mean(posterior: Posterior, expected: F64, measure: fn(History) -> F64)
 }
 
 test "a breakdown's time follows an exponential that's cut off at the sighting" {
-  model = Model(["working", "broken"], [Rate { from: "working", to: "broken", per: 48h }])
-  posterior = Posterior(model, [saw("working", day(0)), saw("broken", day(4))])
-  mean_days = 2.0 - 4.0 / (2.0).expm1()
-  expect_mean(posterior, mean_days * 86_400.0, history => history.stays[0].length().float_seconds())
+  life = each(48h, 1_000 * year)
+  model = Model(["working", "broken"], [Rate { from: "working", to: "broken", per: life }])
+  posterior = Posterior(model, [saw("working", day(0)), saw("broken", day(0) + 2 * life)])
+  mean = life.float_seconds() * (1.0 - 2.0 / (2.0).expm1())
+  expect_mean(posterior, mean, history => history.stays[0].length().float_seconds())
 }
 
 test "a switch that ends as it began makes an even number of a Poisson's jumps" {
@@ -137,8 +147,19 @@ test "the unlikeliest evidence still gets sound histories" {
   expect history.time_in("worn") == 1us
 }
 
+test "the odds recover after evidence that's too unlikely for a logarithm to be precise" {
+  model = Model(
+    ["spark", "out", "fire"],
+    [Rate { from: "spark", to: "out", per: 2us }, Rate { from: "spark", to: "fire", per: 6us }],
+  )
+
+  // The spark outlasts 10^17 of its mean stays, and then ends as any other would.
+  ended = Observation { at: day(1), seen: :likelihoods([("out", 0.5), ("fire", 1.0)]) }
+  posterior = Posterior(model, [saw("spark", day(0) - 15_000 * year), saw("spark", day(0)), ended])
+  expect_mean(posterior, 0.4, history => if history.stays[1].state == "fire" { 1.0 } else { 0.0 })
+}
+
 test "a fast state that's seldom visited doesn't slow down a long gap" {
-  year = 365 * 24h
   model = Model(
     ["up", "glitch"],
     [Rate { from: "up", to: "glitch", per: year }, Rate { from: "glitch", to: "up", per: 10us }],
