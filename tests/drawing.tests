@@ -1,6 +1,7 @@
 import histories { History, Model, Observation, Posterior, Rate }
 import random
 import ./machine { day, machine, saw }
+import ./rules { expect_sound }
 import ./worlds { World }
 
 const year = 365 * 24h
@@ -67,22 +68,6 @@ test "the odds are those of unbroken time, whether a jump takes seconds or thous
   }
 
   expect_exact_odds(world, 10_000, 1, tick: each(1s, 24h, 3 * year, 200 * year, 3_000 * year))
-}
-
-// Checks the spec's rules for a history, against what the posterior was made from.
-fn expect_sound(history: History, posterior: Posterior) {
-  stays = history.stays
-  expect stays[0].start == posterior.observations.map(each => each.at).min()
-  expect stays[stays.size - 1].end == posterior.observations.map(each => each.at).max()
-  for index in 1..stays.size {
-    (before, after) = (stays[index - 1], stays[index])
-    expect before.start < after.start and before.end == after.start
-    expect posterior.model.permits(before.state, after.state)
-  }
-
-  for observation in posterior.observations {
-    expect history.state_at(observation.at) is some(state) and observation.seen.allows(state)
-  }
 }
 
 test "histories keep the rules when a small world's gaps are stretched" (
