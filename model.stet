@@ -36,7 +36,7 @@ pub type Model {
   pub readonly rates: List<Rate>,
   internal readonly spans: Frozen<List<Span>>,
 }
-  claim @states.size > 0 and are_distinct(@states)
+  claim is_well_formed(@states, @rates)
   claim span.is_ladder(@spans, @states.size)
   // One microsecond can hold just the jumps that the rates permit.
   claim every from in 0..@states.size {
@@ -50,6 +50,8 @@ pub fn Model.new(take states: List<Text>, take rates: List<Rate>) -> Model fails
   claim if succeeds {
     result.states == old states and identical(result.rates, old rates)
   }
+
+  claim (succeeds or fails :too_fast(_)) == is_well_formed(old states, old rates)
 
   check_states(states)
   check_rates(states, rates)
@@ -76,6 +78,9 @@ fn check_states(states: [Text]) fails ModelError {
 }
 
 fn check_rates(states: [Text], rates: [Rate]) fails ModelError {
+  claim succeeds == are_valid(rates, states)
+  claim never (fails :too_fast(_))
+
   var jumps = Set<(Text, Text)>()
   for index, rate in rates {
     if not states.has(rate.from) { fail :unknown_state(index, rate.from) }
@@ -117,6 +122,23 @@ fn chances_of_jumping(from: Str, states: [Text], rates: [Rate]) -> List<Weight> 
     // The logarithms are taken first, since the quotient of a tiny rate could round to 0.
     :log(rate.times.ln() - F64(rate.per.micros()).ln())
   })
+}
+
+pub spec fn is_well_formed(states: [Text], rates: [Rate]) -> Bool {
+  states.size > 0 and are_distinct(states) and are_valid(rates, states)
+}
+
+// Whether each rate is a real one between two different states, and the only one for its jump.
+pub spec fn are_valid(rates: [Rate], states: [Text]) -> Bool {
+  every j, rate in rates {
+    states.has(rate.from)
+      and states.has(rate.to)
+      and rate.from != rate.to
+      and rate.times.is_finite()
+      and rate.times >= 0.0
+      and rate.per > 0s
+      and every i in 0..j { rates[i].from != rate.from or rates[i].to != rate.to }
+  }
 }
 
 pub spec fn has_rate(rates: [Rate], from: Str, to: Str) -> Bool {

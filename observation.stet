@@ -36,6 +36,14 @@ EvidenceError is Shown {
 
 // Whether the system may have been in this state.
 pub fn Evidence.allows(self, state: Str) -> Bool {
+  // The other claims are in terms of this function, so it has one of its own.
+  claim result == match self {
+    :certainly(name) => state == name
+    :one_of(names) => names.has(state)
+    :likelihoods(pairs) => any pair in pairs { pair.0 == state and pair.1 > 0.0 }
+    :nothing => true
+  }
+
   match self {
     :certainly(name) => name == state
     :one_of(names) => names.any(name => name == state)
@@ -57,7 +65,7 @@ internal fn Evidence.likelihood(self, state: Str) -> Weight {
 
 // Refuses observations that are malformed. They may still turn out to be impossible.
 internal fn check(observations: [Observation], states: [Text]) fails EvidenceError {
-  claim if succeeds { observations.size > 0 }
+  claim succeeds == are_well_formed(observations, states)
   claim never (fails :impossible(_))
 
   if observations.is_empty() { fail :no_observations }
@@ -80,5 +88,22 @@ fn check_likelihoods(index: Int, pairs: [(Text, F64)], states: [Text]) fails Evi
     check_name(index, name, states)
     if pairs[..position].any(earlier => earlier.0 == name) { fail :repeated_state(index, name) }
     if not (likelihood.is_finite() and likelihood >= 0.0) { fail :invalid_likelihood(index, name) }
+  }
+}
+
+// Whether there are some observations, and each makes sense for a model with these states.
+pub spec fn are_well_formed(observations: [Observation], states: [Text]) -> Bool {
+  observations.size > 0 and every observation in observations {
+    match observation.seen {
+      :certainly(name) => states.has(name)
+      :one_of(names) => every name in names { states.has(name) }
+      :likelihoods(pairs) => every j, pair in pairs {
+        states.has(pair.0)
+          and pair.1.is_finite()
+          and pair.1 >= 0.0
+          and every i in 0..j { pairs[i].0 != pair.0 }
+      }
+      :nothing => true
+    }
   }
 }

@@ -16,6 +16,8 @@ pub type Posterior {
 // The observations can be in any order. Those at the same moment are taken in the order given.
 pub fn Posterior.new(take model: Model, take observations: List<Observation>) -> Posterior
     fails EvidenceError {
+  claim (succeeds or fails :impossible(_))
+    == observation.are_well_formed(old observations, (old model).states)
   claim if fails :impossible(index) { filter.is_inexplicable(old model, old observations, index) }
   claim if succeeds {
     identical(result.model, old model) and identical(result.observations, old observations)
