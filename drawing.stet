@@ -13,7 +13,7 @@ data Drawn { state: Int, has_moved: Bool }
 pub fn draw(edit rng: Rng, model: Model, waypoints: [Waypoint]) -> History {
   proved require filter.is_chain(waypoints, model)
   claim result.start() == waypoints[0].at and result.end() == waypoints[waypoints.size - 1].at
-  claim result.follows(model.rates)
+  claim result.follows(model.rates) and result.states == model.states
   claim every waypoint in waypoints {
     any state in 0..model.states.size {
       waypoint.may_be_in(state) and result.state_at(waypoint.at) == model.states[state]
@@ -24,6 +24,7 @@ pub fn draw(edit rng: Rng, model: Model, waypoints: [Waypoint]) -> History {
   var history = History.starting(model.states, model.states[drawn[0].state], waypoints[0].at)
   for index in 1..waypoints.size {
     invariant history.start() == waypoints[0].at and history.end() == waypoints[index - 1].at
+    invariant history.states == model.states
     invariant history.follows(model.rates)
       and history.last_state() == model.states[drawn[index - 1].state]
     invariant every i in 0..index {
@@ -79,7 +80,7 @@ fn sample_backward(edit rng: Rng, model: Model, waypoints: [Waypoint]) -> List<D
 // microsecond to itself. So the work depends on the jumps that are made, and not on the rates.
 fn fill_jumps(edit history: History, edit rng: Rng, model: Model, level: Int, from: Int, to: Int) {
   require 0 <= level <= span.longest_level
-  proved require model.spans[level].can_move(from, to)
+  proved require model.spans[level].can_move(from, to) and history.states == model.states
   proved require history.follows(model.rates) and history.last_state() == model.states[from]
   proved require (history.end() + model.spans[level].length) - history.end()
     == model.spans[level].length

@@ -1,4 +1,6 @@
 // One way that things may have gone, as a list of stays.
+part proofs/history
+
 import ./model { Model, Rate }
 import ./observation { Observation }
 
@@ -8,7 +10,7 @@ pub data Stay { state: Text, start: Moment, end: Moment }
 
 pub fn Stay.length(self) -> Duration { @end - @start }
 
-pub type History { states: Frozen<List<Text>>, pub readonly stays: List<Stay> }
+pub type History { internal readonly states: Frozen<List<Text>>, pub readonly stays: List<Stay> }
   claim @stays.size > 0 and every stay in @stays { stay.start <= stay.end }
   // Jumps come at increasing times, and the stays have no gaps or overlaps.
   claim every i in 1..@stays.size {
@@ -17,6 +19,9 @@ pub type History { states: Frozen<List<Text>>, pub readonly stays: List<Stay> }
   claim every j in 0..@stays.size {
     every i in 0..j { @stays[i].end <= @stays[j].start }
   }
+  // Each stay counts toward just one state's totals, and is a visit of its own.
+  claim model.are_distinct(@states) and every stay in @stays { @states.has(stay.state) }
+  claim every i in 1..@stays.size { @stays[i - 1].state != @stays[i].state }
 
 // A misspelled state is refused, since a total of 0 would pass for an answer.
 pub data UnknownState { name: Text }
@@ -45,9 +50,15 @@ pub fn History.state_at(self, at: Moment) -> Str? {
 }
 
 pub fn History.time_in(self, state: Str) -> Duration fails UnknownState {
+  claim succeeds == @states.has(state)
+  claim if succeeds { result.micros() == @micros_in(state) }
+
   if not @states.has(state) { fail UnknownState { name: state } }
   var total = 0s
-  for stay in @stays {
+  for index, stay in @stays {
+    invariant total.micros() == micros_of(@stays[..index], state)
+    invariant 0s <= total <= (if index == 0 { @start() } else { @stays[index - 1].end }) - @start()
+
     if stay.state == state { total += stay.length() }
   }
 
@@ -56,12 +67,28 @@ pub fn History.time_in(self, state: Str) -> Duration fails UnknownState {
 
 // The stay that the history starts with counts as a visit.
 pub fn History.visits_to(self, state: Str) -> Int fails UnknownState {
+  claim succeeds == @states.has(state)
+  claim if succeeds { result == @stays_in(state) }
+
   if not @states.has(state) { fail UnknownState { name: state } }
   @stays.count(stay => stay.state == state)
 }
 
+// No time or visit is lost or counted twice, where the totals are those that `time_in` and
+// `visits_to` are claimed to return.
+pub proof fn totals_add_up(history: History) {
+  claim history.states.sum(state => history.micros_in(state))
+    == (history.end() - history.start()).micros()
+  claim history.states.sum(state => history.stays_in(state)) == history.stays.size
+
+  states_share_stays(history.states, history.stays)
+  stays_fill_period(history, history.stays.size)
+}
+
 // A history starts as a single moment, and grows at its end.
 internal fn History.starting(take states: Frozen<List<Text>>, state: Str, at: Moment) -> History {
+  proved require model.are_distinct(states) and states.has(state)
+  claim result.states == old states
   claim result.stays.size == 1 and result.start() == at and result.end() == at
   claim result.last_state() == state and result.state_at(at) == state
 
@@ -82,6 +109,7 @@ internal fn History.stay_for(edit self, length: Duration) {
 // Stays for one more microsecond, and then jumps.
 internal fn History.jump_to(edit self, state: Str) {
   require @end() < @end() + 1us
+  proved require @states.has(state) and state != @last_state()
   claim @continues(old self) and @last_state() == state
   claim @end() == (old self).end() + 1us
   claim every rates: List<Rate> {
@@ -102,6 +130,15 @@ pub spec fn History.covers(self, index: Int, at: Moment) -> Bool {
     and stay.start <= at
     and (at < stay.end or (at == stay.end and index == @stays.size - 1))
 }
+
+// The time that's spent in a state, as a number that can't be clamped as a Duration can.
+pub spec fn History.micros_in(self, state: Str) -> Int { micros_of(@stays, state) }
+
+pub spec fn micros_of(stays: [Stay], state: Str) -> Int {
+  stays.sum(stay => if stay.state == state { stay.end.micros() - stay.start.micros() } else { 0 })
+}
+
+pub spec fn History.stays_in(self, state: Str) -> Int { @stays.count(stay => stay.state == state) }
 
 // Whether every jump is a permitted one.
 pub spec fn History.follows(self, rates: [Rate]) -> Bool {
@@ -128,7 +165,7 @@ pub spec fn History.last_state(self) -> Str { @stays[@stays.size - 1].state }
 
 // Whether this history only adds to the end of another.
 pub spec fn History.continues(self, earlier: History) -> Bool {
-  @start() == earlier.start() and every at: Moment {
+  @states == earlier.states and @start() == earlier.start() and every at: Moment {
     if at <= earlier.end() { @state_at(at) == earlier.state_at(at) }
   }
 }

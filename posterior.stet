@@ -43,7 +43,8 @@ pub fn Posterior.draw(self, edit rng: Rng) -> History {
 
 // The rules for a drawn history. That its stays have no gaps or overlaps is a claim of its type.
 pub spec fn Posterior.is_explained_by(self, history: History) -> Bool {
-  history.follows(@model.rates)
+  history.states == @model.states
+    and history.obeys(@model)
     and (every observation in @observations { history.agrees_with(observation) })
     and (any observation in @observations { observation.at == history.start() })
     and (any observation in @observations { observation.at == history.end() })

@@ -85,6 +85,21 @@ test "histories keep the rules when a small world's gaps are stretched" (
   for _ in 0..20 { expect_sound(posterior.draw(edit rng), posterior) }
 }
 
+test "a state's totals are what you'd get by looking at every microsecond" (
+  world: World,
+  seed: Int,
+) {
+  if world.first_impossible() is not none { return }
+  var rng = random.new(seed)
+  history = Posterior(world.model(), world.observations()).draw(edit rng)
+  path = path_of(history, 1us)
+  for position, state in worlds.states {
+    // The last moment ends the period, and so takes no time.
+    expect history.time_in(state) == 1us * path[..path.size - 1].count(each => each == position)
+    expect history.visits_to(state) == path.chunks_by(each => each).count(run => run[0] == position)
+  }
+}
+
 // Checks the mean of something over many histories, to within four standard errors.
 fn expect_mean(posterior: Posterior, expected: F64, measure: fn(History) -> F64) {
   var rng = random.new(1), values = List<F64>()

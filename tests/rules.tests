@@ -14,4 +14,12 @@ pub fn expect_sound(history: History, posterior: Posterior) {
   for observation in posterior.observations {
     expect history.state_at(observation.at) is some(state) and observation.seen.allows(state)
   }
+
+  var time = 0s, visits = 0
+  for state in posterior.model.states {
+    time += history.time_in(state)
+    visits += history.visits_to(state)
+  }
+
+  expect time == posterior.end() - posterior.start() and visits == stays.size
 }
