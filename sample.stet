@@ -1,4 +1,6 @@
 // Many histories, and the ranges of what they do in each state.
+part proofs/sample
+
 import random
 import ./history { History, UnknownState }
 import ./posterior { Posterior }
@@ -10,6 +12,7 @@ const default_percent = 90
 
 pub type Sample { states: Frozen<List<Text>>, pub readonly histories: List<History> }
   where not histories.is_empty()
+  claim every history in @histories { history.states == @states }
 
 // Each of these is a value that some history has. At least the percentage that was asked for lie
 // from `low` to `high`, and of two middle values, the median is the lower.
@@ -19,7 +22,7 @@ pub data StateRanges { state: Text, time: Range<Duration>, visits: Range<Int> }
 
 // Draws independent histories. A seed always gives the same ones, and a larger count adds to them.
 pub fn Sample.new(posterior: Posterior, count: HistoryCount, seed: Int) -> Sample {
-  claim result.histories.size == count
+  claim result.histories.size == count and result.states == posterior.model.states
   claim every history in result.histories { posterior.is_explained_by(history) }
 
   var histories = List<History>()
@@ -33,6 +36,9 @@ pub fn Sample.new(posterior: Posterior, count: HistoryCount, seed: Int) -> Sampl
 
 // Returns the ranges for each state, in the model's order.
 pub fn Sample.ranges(self, percent: Percent = default_percent) -> List<StateRanges> {
+  claim result.size == @states.size
+  claim every i, each in result { each.describes(@histories, @states[i], percent) }
+
   @states.map(state => @ranges_for(state, percent) catch _ {
     panic("it's one of the model's states")
   })
@@ -40,6 +46,9 @@ pub fn Sample.ranges(self, percent: Percent = default_percent) -> List<StateRang
 
 pub fn Sample.ranges_for(self, state: Str, percent: Percent = default_percent) -> StateRanges
     fails UnknownState {
+  claim succeeds == @states.has(state)
+  claim if succeeds { result.describes(@histories, state, percent) }
+
   StateRanges {
     state,
     time: range_of(@histories.map(history => history.time_in(state)), percent),
@@ -49,10 +58,12 @@ pub fn Sample.ranges_for(self, state: Str, percent: Percent = default_percent) -
 
 fn range_of<T: Ordered + Copy>(values: [T], percent: Percent) -> Range<T> {
   require not values.is_empty()
+  claim is_range(result.marks(), values, percent)
 
   sorted = values.sorted()
   last = sorted.size - 1
   tail = sorted.size * (100 - percent) / 200
+  proof positions_give_range(values, sorted, percent, tail)
   Range {
     min: sorted[0],
     low: sorted[tail],
@@ -60,4 +71,35 @@ fn range_of<T: Ordered + Copy>(values: [T], percent: Percent) -> Range<T> {
     high: sorted[last - tail],
     max: sorted[last],
   }
+}
+
+// These are the terms of the claims.
+
+pub spec fn StateRanges.describes(self, histories: [History], state: Str, percent: Int) -> Bool {
+  // Only a misspelled state fails, and that has no ranges.
+  times = histories.map(history => history.time_in(state) catch _ { 0s })
+  visits = histories.map(history => history.stays_in(state))
+  @state == state
+    and is_range(@time.marks(), times, percent)
+    and is_range(@visits.marks(), visits, percent)
+}
+
+spec fn Range.marks<T: Copy>(self) -> (T, T, T, T, T) { (@min, @low, @median, @high, @max) }
+
+// Whether these are the marks of the range of some values. It counts them, and doesn't sort them.
+spec fn is_range<T: Ordered + Exact>(marks: (T, T, T, T, T), values: [T], percent: Int) -> Bool {
+  (least, low, median, high, most) = marks
+
+  // Each end leaves out as many values as it can, up to half of the percentage that's spare.
+  spare = (100 - percent) * values.size
+  (every mark in [least, low, median, high, most] { values.has(mark) })
+    and (every value in values { least <= value <= most })
+    and low <= median <= high
+    and 100 * values.count(value => low <= value <= high) >= percent * values.size
+    and 200 * values.count(value => value < low) <= spare
+    and 200 * values.count(value => value <= low) > spare
+    and 200 * values.count(value => value > high) <= spare
+    and 200 * values.count(value => value >= high) > spare
+    and 2 * values.count(value => value < median) < values.size
+    and 2 * values.count(value => value <= median) >= values.size
 }
