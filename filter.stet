@@ -85,6 +85,8 @@ fn waited(before: Waypoint, model: Model, level: Int) -> Waypoint {
   require 0 <= level <= span.longest_level, before.belief.size == model.states.size
   claim result.at == before.at + model.spans[level].length and result.step == :waited(level)
   claim result.belief.size == model.states.size
+    and result.is_reached_from(before, model.spans[level])
+  claim if before.has_a_state() { result.has_a_state() }
   claim if result.at - before.at == model.spans[level].length {
     result.loses_nothing_of(before, model)
   }
@@ -98,7 +100,10 @@ fn waited(before: Waypoint, model: Model, level: Int) -> Waypoint {
 fn observed(before: Waypoint, model: Model, observation: Observation) -> Waypoint? {
   require before.belief.size == model.states.size
   claim if result is some(after) {
-    after.at == before.at and after.step == :observed and after.belief.size == model.states.size
+    after.at == before.at
+      and after.step == :observed
+      and after.belief.size == model.states.size
+      and after.has_a_state()
   }
 
   claim every state in 0..model.states.size {
@@ -130,11 +135,13 @@ pub spec fn Waypoint.heeds(self, model: Model, observation: Observation) -> Bool
   }
 }
 
-// Whether a wait takes as long as its span, and any other step takes no time and only rules states
-// out.
+// Whether a wait takes as long as its span, and only leads to states that the span can reach. Any
+// other step takes no time, and only rules states out.
 pub spec fn Waypoint.comes_after(self, before: Waypoint, model: Model) -> Bool {
   if @step is :waited(level) {
-    0 <= level < model.spans.size and @at - before.at == model.spans[level].length
+    0 <= level < model.spans.size
+      and @at - before.at == model.spans[level].length
+      and @is_reached_from(before, model.spans[level])
   } else {
     @at == before.at and every state in 0..model.states.size {
       if @may_be_in(state) { before.may_be_in(state) }
@@ -142,9 +149,22 @@ pub spec fn Waypoint.comes_after(self, before: Waypoint, model: Model) -> Bool {
   }
 }
 
+pub spec fn Waypoint.is_reached_from(self, before: Waypoint, wait: span.Span) -> Bool {
+  every to in 0..@belief.size {
+    @may_be_in(to)
+      == any from in 0..before.belief.size { before.may_be_in(from) and wait.can_reach(from, to) }
+  }
+}
+
+pub spec fn Waypoint.has_a_state(self) -> Bool {
+  any state in 0..@belief.size { @may_be_in(state) }
+}
+
 pub spec fn is_chain(waypoints: [Waypoint], model: Model) -> Bool {
   waypoints.size > 0
-    and (every waypoint in waypoints { waypoint.belief.size == model.states.size })
+    and (every waypoint in waypoints {
+      waypoint.belief.size == model.states.size and waypoint.has_a_state()
+    })
     and every i in 1..waypoints.size { waypoints[i].comes_after(waypoints[i - 1], model) }
 }
 

@@ -52,6 +52,8 @@ pub fn Model.new(take states: List<Text>, take rates: List<Rate>) -> Model fails
   }
 
   claim (succeeds or fails :too_fast(_)) == is_well_formed(old states, old rates)
+  claim never panics
+  claim terminates
 
   check_states(states)
   check_rates(states, rates)

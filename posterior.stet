@@ -23,6 +23,9 @@ pub fn Posterior.new(take model: Model, take observations: List<Observation>) ->
     identical(result.model, old model) and identical(result.observations, old observations)
   }
 
+  claim never panics
+  claim terminates
+
   observation.check(observations, model.states)
   waypoints = filter.forward(model, observations)
   Posterior { model, observations, waypoints }
@@ -37,6 +40,10 @@ pub fn Posterior.end(self) -> Moment { @waypoints[@waypoints.size - 1].at }
 // Draws one history, each as often as the model and the observations make it likely.
 pub fn Posterior.draw(self, edit rng: Rng) -> History {
   claim @is_explained_by(result)
+
+  // The recursion halves a span, and so is at most 61 calls deep.
+  claim never panics except ["deep recursion"]
+  claim terminates
 
   drawing.draw(edit rng, @model, @waypoints)
 }

@@ -24,6 +24,8 @@ pub data StateRanges { state: Text, time: Range<Duration>, visits: Range<Int> }
 pub fn Sample.new(posterior: Posterior, count: HistoryCount, seed: Int) -> Sample {
   claim result.histories.size == count and result.states == posterior.model.states
   claim every history in result.histories { posterior.is_explained_by(history) }
+  claim never panics except ["deep recursion"]
+  claim terminates
 
   var histories = List<History>()
   for index in 0..count {
@@ -38,6 +40,7 @@ pub fn Sample.new(posterior: Posterior, count: HistoryCount, seed: Int) -> Sampl
 pub fn Sample.ranges(self, percent: Percent = default_percent) -> List<StateRanges> {
   claim result.size == @states.size
   claim every i, each in result { each.describes(@histories, @states[i], percent) }
+  claim never panics
 
   @states.map(state => @ranges_for(state, percent) catch _ {
     panic("it's one of the model's states")
@@ -48,6 +51,7 @@ pub fn Sample.ranges_for(self, state: Str, percent: Percent = default_percent) -
     fails UnknownState {
   claim succeeds == @states.has(state)
   claim if succeeds { result.describes(@histories, state, percent) }
+  claim never panics
 
   StateRanges {
     state,

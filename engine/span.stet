@@ -67,9 +67,18 @@ pub fn Span.draw_arrival(
   to: Int,
 ) -> Arrival {
   require before.size == @stays.size, 0 <= to < before.size
+  proved require after.size == before.size and after[to].is_possible()
+  proved require any from in 0..before.size { before[from].is_possible() and @can_reach(from, to) }
+  claim never panics
   claim match result {
     :stayed => before[to].is_possible()
     :moved_from(from) => @can_move(from, to) and before[from].is_possible()
+  }
+
+  prove any option in 0..@stays.size + 1 {
+    @arrival_weight(before, to, Arrival.numbered(option)).is_possible()
+  } by {
+    prove @arrivals(before, to).is_possible()
   }
 
   Arrival.numbered(weight.pick(edit rng, @stays.size + 1, after[to], option => {
@@ -99,9 +108,17 @@ fn Span.arrival_weight(self, before: [Weight], to: Int, arrival: Arrival) -> Wei
 // Draws which halves of this span have jumps, given that it has some and what its ends are.
 pub fn Span.draw_split(self, edit rng: Rng, half: Span, from: Int, to: Int) -> Split {
   require half.stays.size == @stays.size, 0 <= from < @stays.size, 0 <= to < @stays.size
+  proved require @can_move(from, to) and half.can_move_in_two(from, to)
+  claim never panics
   claim match result {
     :first_half | :second_half => half.can_move(from, to)
     :both_halves(middle) => half.can_move(from, middle) and half.can_move(middle, to)
+  }
+
+  prove any option in 0..@stays.size + 2 {
+    half.split_weight(from, to, Split.numbered(option)).is_possible()
+  } by {
+    prove half.moves_in_two(from, to).is_possible()
   }
 
   Split.numbered(weight.pick(edit rng, @stays.size + 2, @moves[from][to], option => {

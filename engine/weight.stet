@@ -69,6 +69,8 @@ fn likeliest(count: Int, weight_of: fn(Int) -> Weight) -> Int? {
 
   var best: Int? = none, largest = 0.0
   for option in 0..count {
+    invariant (best is not none) == any earlier in 0..option { weight_of(earlier).is_possible() }
+
     if weight_of(option) is :log(term) and (best is none or term > largest) {
       (best, largest) = (option, term)
     }
