@@ -1,11 +1,12 @@
 // Forward filtering, which weighs each state by the observations up to each point in time.
-part proofs/filter
+part proofs/filter, proofs/timelines
 
 import ./engine/span
 import ./engine/weight { Weight }
 import ./history { History }
 import ./model { Model }
 import ./observation { EvidenceError, Observation }
+import ./timeline { Timeline }
 
 // What happened since the previous waypoint. A wait lasts for the model's span at that level.
 pub type Step = started | waited(Int) | observed
@@ -16,11 +17,17 @@ pub data Waypoint { at: Moment, step: Step, belief: List<Weight> }
 // Returns a waypoint for each observation, and for each of the spans that make up the gaps.
 pub fn forward(model: Model, observations: [Observation]) -> List<Waypoint> fails EvidenceError {
   require not observations.is_empty()
+  claim succeeds or fails :impossible(_)
   claim if succeeds {
-    is_chain(result, model) and heeds_all(result, model, observations)
+    is_chain(result, model)
+      and heeds_all(result, model, observations)
+      and are_explicable(model, observations)
   }
 
-  claim if fails :impossible(index) { is_inexplicable(model, observations, index) }
+  claim if fails :impossible(index) {
+    is_inexplicable(model, observations, index)
+      and are_explicable_before(model, observations, index)
+  }
 
   order = observations.sorted_indexes((a, b) => a.at < b.at)
   belief = model.states.map(_ => Weight.of(1.0))
@@ -53,10 +60,12 @@ pub fn forward(model: Model, observations: [Observation]) -> List<Waypoint> fail
       prove history.agrees_with(observations[order[0]])
     }
 
+    proof earlier_are_explicable(model, waypoints, observations, order, done)
     weighed = observed(latest(waypoints), model, observation) else fail :impossible(index)
     waypoints.push(weighed)
   }
 
+  proof all_are_explicable(model, waypoints, observations)
   waypoints
 }
 
@@ -176,6 +185,21 @@ pub spec fn heeds_all(waypoints: [Waypoint], model: Model, observations: [Observ
     and every observation in observations {
       any waypoint in waypoints { waypoint.heeds(model, observation) }
     }
+}
+
+// Whether some history of the model agrees with all the observations.
+pub spec fn are_explicable(model: Model, observations: [Observation]) -> Bool {
+  any timeline: Timeline {
+    timeline.obeys(model)
+      and every observation in observations { timeline.agrees_with(observation) }
+  }
+}
+
+// Whether some history of the model agrees with all the observations before one of them.
+pub spec fn are_explicable_before(model: Model, observations: [Observation], index: Int) -> Bool {
+  any timeline: Timeline {
+    timeline.obeys(model) and timeline.agrees_before(observations, index)
+  }
 }
 
 // Whether no history of the model agrees with an observation and all those before it.

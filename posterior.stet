@@ -16,9 +16,16 @@ pub type Posterior {
 // The observations can be in any order. Those at the same moment are taken in the order given.
 pub fn Posterior.new(take model: Model, take observations: List<Observation>) -> Posterior
     fails EvidenceError {
+  // Evidence that's well formed is accepted just if it can be explained. Otherwise the observation
+  // that's reported can't be, though all those before it can.
   claim (succeeds or fails :impossible(_))
     == observation.are_well_formed(old observations, (old model).states)
-  claim if fails :impossible(index) { filter.is_inexplicable(old model, old observations, index) }
+  claim if fails :impossible(index) {
+    filter.is_inexplicable(old model, old observations, index)
+      and filter.are_explicable_before(old model, old observations, index)
+  }
+
+  claim if succeeds { filter.are_explicable(old model, old observations) }
   claim if succeeds {
     identical(result.model, old model) and identical(result.observations, old observations)
   }
