@@ -39,14 +39,26 @@ pub fn Posterior.new(take model: Model, take observations: List<Observation>) ->
 }
 
 // The time of the earliest observation, where every history starts.
-pub fn Posterior.start(self) -> Moment { @waypoints[0].at }
+pub fn Posterior.start(self) -> Moment {
+  claim any observation in @observations { observation.at == result }
+  claim every observation in @observations { result <= observation.at }
+
+  proof filter.times_never_fall(@waypoints, @model, @waypoints.size - 1)
+  @waypoints[0].at
+}
 
 // The time of the latest observation, where every history ends.
-pub fn Posterior.end(self) -> Moment { @waypoints[@waypoints.size - 1].at }
+pub fn Posterior.end(self) -> Moment {
+  claim any observation in @observations { observation.at == result }
+  claim every observation in @observations { observation.at <= result }
+
+  proof filter.times_never_fall(@waypoints, @model, @waypoints.size - 1)
+  @waypoints[@waypoints.size - 1].at
+}
 
 // Draws one history, each as often as the model and the observations make it likely.
 pub fn Posterior.draw(self, edit rng: Rng) -> History {
-  claim @is_explained_by(result)
+  claim @is_explained_by(result) and result.start() == @start() and result.end() == @end()
 
   // The recursion halves a span, and so is at most 61 calls deep.
   claim never panics except ["deep recursion"]

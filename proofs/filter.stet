@@ -68,3 +68,11 @@ proof fn spans_cover(model: Model, history: History, level: Int, start: Moment, 
     prove model.spans[level].doubles(model.spans[level - 1])
   }
 }
+
+pub proof fn times_never_fall(waypoints: [Waypoint], model: Model, last: Int) {
+  require is_chain(waypoints, model), 0 <= last < waypoints.size
+  decreases last
+  claim every i in 0..=last { waypoints[0].at <= waypoints[i].at <= waypoints[last].at }
+
+  if last > 0 { times_never_fall(waypoints, model, last - 1) }
+}
