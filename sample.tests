@@ -45,6 +45,14 @@ test "a seed repeats its histories, and a larger count adds to them" {
   expect Sample(breakdown(), 3, 2).histories.all(history => not few.has(history))
 }
 
+test "no history is repeated in a large sample, or by a seed that differs in one bit" {
+  posterior = breakdown()
+  var histories = copy Sample(posterior, 5_000, 0).histories
+  for bit in 0..63 { histories.extend(Sample(posterior, 2, 1 << bit).histories) }
+  jumps = Set.of(histories.map(history => history.stays.map(stay => stay.start.micros())))
+  expect jumps.size == histories.size
+}
+
 test "each state's ranges are of the sample's own histories" {
   sample = Sample(breakdown(), 20, 1)
   ranges = sample.ranges()

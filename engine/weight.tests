@@ -16,6 +16,12 @@ test "weights that are too small for a float still add up" {
     == :log(-5000.0 + (2.0).ln())
 }
 
+test "a small term still counts, as long as a float can show it" {
+  small = each(1e-6, 1e-10, 1e-14)
+  weights = each([Weight.of(1.0), Weight.of(small)], [Weight.of(small), Weight.of(1.0)])
+  expect total_of(weights) is :log(log) and (log - small.log1p()).abs() <= F64.epsilon()
+}
+
 test "options are picked in proportion to their weights" {
   weights = [0.0, 1.0, 0.0, 3.0, 0.0].map(number => Weight.of(number).times(:log(-5000.0)))
   var rng = random.new(1), counts = [0; 5]

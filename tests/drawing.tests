@@ -1,4 +1,4 @@
-import histories { History, Model, Observation, Posterior, Rate }
+import histories { History, Model, Observation, Posterior, Rate, Sample }
 import random
 import ./machine { day, machine, saw }
 import ./rules { expect_sound }
@@ -128,6 +128,41 @@ test "a switch that ends as it began makes an even number of a Poisson's jumps" 
 
   posterior = Posterior(model, [saw("on", day(0)), saw("on", day(1))])
   expect_mean(posterior, 1.5 * (1.5).tanh(), history => F64(history.stays.size - 1))
+}
+
+test "in a ring of nine states, starts are equally likely and the jumps are a Poisson's" {
+  states = List.filled_by(9, position => "s{position}")
+  rates =
+    List.filled_by(9, from => Rate { from: states[from], to: states[(from + 1) % 9], per: 8h })
+  unseen = [Observation { at: day(0), seen: :nothing }, Observation { at: day(1), seen: :nothing }]
+
+  // These are drawn as a Sample, since it has its own way of making random numbers.
+  var counts = Map<(Text, Int), Int>()
+  for history in Sample(Posterior(Model(states, rates), unseen), 20_000, 1).histories {
+    counts.increment((history.stays[0].state, history.stays.size - 1))
+  }
+
+  var poisson = (-3.0).exp()
+  for jumps in 0..20 {
+    for state in states {
+      expect is_plausible(counts.get((state, jumps)) else 0, 20_000.0 * poisson / 9.0)
+    }
+
+    poisson *= 3.0 / F64(jumps + 1)
+  }
+}
+
+test "only the ratios of likelihoods matter, however large or small they are" {
+  scale = each(1e-300, 1.0, 1e300)
+  heard = Observation {
+    at: day(0),
+    seen: :likelihoods([("working", scale), ("worn", 2.0 * scale)]),
+  }
+
+  // Three observations that each favor it by 2 to 1 make it 8 to 1.
+  expect_mean(Posterior(machine(), [heard, heard, heard]), 8.0 / 9.0, history => {
+    if history.stays[0].state == "worn" { 1.0 } else { 0.0 }
+  })
 }
 
 test "one observation gives a history of one moment" {
