@@ -42,4 +42,5 @@ test "time and visits are added up for each state" {
 test "a misspelled state has no totals" {
   expect flicker().time_in("of") fails UnknownState { name: "of" }
   expect flicker().visits_to("of") fails UnknownState { name: "of" }
+  expect UnknownState { name: "of" }.text() == `"of" isn't one of the model's states`
 }

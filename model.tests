@@ -43,4 +43,20 @@ test "a state has to last for more than a microsecond on average" {
   to_b = Rate { from: "a", to: "b", per: 2us }
   expect Model(["a", "b", "c"], [to_b]).permits("a", "b")
   expect Model(["a", "b", "c"], [to_b, Rate { ..to_b, to: "c" }]) fails :too_fast("a")
+  expect Model(["a", "b"], [Rate { ..to_b, times: 1.999_999_999 }]).permits("a", "b")
+  expect Model(["a", "b"], [Rate { ..to_b, times: F64.max_value() }]) fails :too_fast("a")
+}
+
+test "a refusal's message says which state or rate is at fault" {
+  (error, message) = each(
+    (ModelError.no_states, "a model needs at least one state"),
+    (:repeated_state("on"), `the state "on" is listed twice`),
+    (:unknown_state(2, "of"), `rates[2] names "of", which isn't a state`),
+    (:jump_to_itself(2), "rates[2] jumps from a state to itself"),
+    (:repeated_rate(2), "rates[2] is for the same jump as an earlier rate"),
+    (:invalid_rate(2), "rates[2] needs a finite `times` of 0 or more, and a `per` over 0"),
+    (:too_fast("on"), `"on" is left once a microsecond or more, which is too fast to date`),
+  )
+
+  expect "{error}" == message
 }

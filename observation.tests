@@ -35,3 +35,21 @@ test "a state has at most one likelihood, which is a real number of 0 or more" {
   likelihood = each(-0.1, F64.nan(), F64.infinity())
   expect check_second(:likelihoods([("on", likelihood)])) fails :invalid_likelihood(1, "on")
 }
+
+test "a refusal's message says which observation is at fault" {
+  (error, message) = each(
+    (
+      EvidenceError.no_observations,
+      "a history needs at least one observation, to give it a period",
+    ),
+    (:unknown_state(2, "of"), `observations[2] names "of", which isn't a state`),
+    (:repeated_state(2, "on"), `observations[2] has two likelihoods for "on"`),
+    (
+      :invalid_likelihood(2, "on"),
+      `observations[2] needs a finite likelihood of 0 or more for "on"`,
+    ),
+    (:impossible(2), "observations[2] is the first that no history can explain"),
+  )
+
+  expect "{error}" == message
+}

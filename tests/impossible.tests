@@ -41,6 +41,11 @@ test "vague observations can be impossible together, though any two in a row are
   expect Posterior(machine(), observations) fails :impossible(2)
 }
 
+test "a malformed observation is reported before an impossible one" {
+  observations = [saw("broken", day(0)), saw("working", day(1)), saw("wron", day(2))]
+  expect Posterior(machine(), observations) fails :unknown_state(2, "wron")
+}
+
 test "two jumps need two microseconds" {
   start = saw("working", day(0))
   expect Posterior(machine(), [start, saw("broken", day(0) + 1us)]) fails :impossible(1)
