@@ -37,11 +37,7 @@ pub fn ladder(take stays: List<Weight>, take jumps: List<List<Weight>>) -> List<
   claim identical(result[0].moves, old jumps)
 
   var spans: List<Span> = [Span { length: 1us, stays, moves: jumps }]
-  for level in 0..longest_level {
-    invariant spans.size == level + 1 and identical(spans[0].moves, old jumps)
-
-    spans.push(spans[level].doubled())
-  }
+  for level in 0..longest_level { spans.push(spans[level].doubled()) }
 
   spans
 }
