@@ -7,10 +7,10 @@
 # Rules that must always hold
 1. A history only makes jumps that I permitted, each later than the one before.
 2. A history is never in a state that one of my observations rules out.
-3. A history's stays cover the whole period, without gaps or overlaps.
-4. If my evidence is impossible, I'm told the first observation that no history can explain. Evidence that's only very unlikely is never called impossible.
+3. A history's stays cover the whole period, without gaps or overlaps, so its times in the states add up to the period.
+4. If my evidence is impossible, I'm told the first observation that no history can explain. Evidence that's only very unlikely is never called impossible, and I can always draw histories from evidence that's accepted.
 5. Each history is drawn as often as my rates and observations make it likely.
-6. The ranges describe the histories that I was given.
+6. The ranges of time and of visits describe the histories that I was given, at the percentage that I asked for.
 
 # Other rules
 - A model is refused if it has no states or lists one twice, or if a rate names an unknown state, jumps from a state to itself, repeats an earlier rate's jump, or is negative or not finite.

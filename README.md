@@ -65,14 +65,33 @@ The states at the observations, and at a few points between them, are drawn by f
 On the machine that it was written on, a model of 200 states took about 3 seconds to make. A history of a million jumps, 100,000 short histories, and 10 histories through 50,000 observations each took under a second (test/large.stet).
 
 ## What's proved
-For any model, observations and seed, and for every history that's returned:
-- Each jump has a rate above 0, and comes later than the one before.
-- At each observation's time, the history is in a state that the observation allows.
-- The stays run from the earliest observation to the latest, without gaps or overlaps.
+These hold for any model, observations, seed and percentage.
 
-And if an observation is reported as impossible, no history of the model agrees with both it and those before it. So unlikely evidence is never called impossible.
+**Each history that's drawn**
+- Each jump goes to a different state, has a rate above 0, and comes later than the one before.
+- At each observation's time, the history is in a state that the observation allows. For a certain observation, that's the state that was seen.
+- The stays run from the earliest observation to the latest, without gaps or overlaps.
+- `time_in` and `visits_to` are the total length and the number of a state's stays. Over all the states, the times add up to exactly the period, and the visits to the number of stays.
+
+**Evidence**
+- If an observation is reported as impossible, it's the first: some history of the model agrees with all those before it, and none agrees with it as well. So unlikely evidence is never called impossible.
+- If evidence is accepted, some history agrees with all of it, and drawing one finishes without a panic.
+- Observations are refused as malformed just when they are, by the rules in NOTES.md. So are a model's states and rates, which may also be refused as too fast.
+
+**Ranges,** of both time and visits
+- They're of the sample's own histories, for the state that was asked for, and each of the five values is one that some history has.
+- `min` and `max` are the extremes, and `median` is the middle value, or the lower of two.
+- At least `percent` of the histories lie from `low` to `high`. Each end leaves out as many as it can, up to half of the remaining percentage.
+
+Making a `Model`, a `Posterior` or a `Sample`, and asking for ranges, never panics either.
+
+### Where the proofs stop
+- They're about what's possible, and say nothing of how likely it is.
+- Their histories jump at most once in a microsecond. Where they say that some history exists, it's written out as a state for each microsecond (timeline.stet), and may be too long to draw.
+- They don't cover running out of memory, or of stack. Filling in jumps recurses at most 61 calls deep.
 
 ## What's only tested
-- That the reported observation is the *first* impossible one, and that a history can always be drawn from evidence that's accepted.
-- That histories are drawn with the right odds. These first two are compared with a listing of every history in small worlds, and the odds also with textbook formulas for continuous time.
-- The ranges, the totals of time and visits, which states each kind of evidence allows, and which input is refused as malformed.
+- That histories are drawn with the right odds. They're compared with a listing of every history in small worlds, and with textbook formulas for unbroken time, where a jump takes from seconds to thousands of years. Other tests use likelihoods from 10^-300 to 10^300, and check that the odds recover after extremely unlikely evidence.
+- That a seed repeats its histories, and that a sample's histories are drawn separately from each other and from another seed's.
+- That the percentage is 90 if it's left out.
+- Which models are too fast, which fault is named when input is malformed, and the wording of the messages.
