@@ -1,6 +1,6 @@
 // A Duration holds about 36,000 years, and a Moment about 18,000 on each side of 1970. A caller's
 // arithmetic stops at those limits without a word, so the package may be handed the wrong time.
-import histories { Model, Posterior, Rate }
+import histories { Model, Posterior, Rate, Sample, Stay }
 import ./machine { day, saw }
 
 const year = 365 * 24h
@@ -30,4 +30,38 @@ test "dates that are too early for a Moment aren't mistaken for one moment" {
   ]
 
   _ = Posterior(climate(), observations) catch e { expect e is not :impossible(_) }
+}
+
+// Some histories of a part that fails once in a million hours, however that's written.
+fn lives(times: F64, per: Duration) -> List<List<Stay>> {
+  model = Model(["working", "broken"], [Rate { from: "working", to: "broken", times, per }])
+  posterior = Posterior(model, [saw("working", day(0)), saw("broken", years_from_1970(300))])
+  Sample(posterior, 10, 1).histories.map(history => history.stays)
+}
+
+test "a rate gives the same histories in any unit of time, unless that's too long and is refused" {
+  hours = each(1..=9) * Int(10).pow(each(0..=15))
+  drawn = lives(F64(hours) / 1e6, hours * 1h) catch _ {
+    expect hours > 36_000 * 365 * 24
+    return
+  }
+
+  expect drawn == lives(1.0, 1_000_000h)
+}
+
+test "histories run between the dates that were meant, unless one is too far off and is refused" (
+  first: i16,
+  gap: u16,
+) {
+  last = Int(first) + gap + 1
+  observations = [saw("warm", years_from_1970(first)), saw("cold", years_from_1970(last))]
+  posterior = Posterior(climate(), observations) catch e {
+    expect e is not :impossible(_)
+    expect first < -18_000 or last > 18_000
+    return
+  }
+
+  history = Sample(posterior, 1, 1).histories[0]
+  expect history.start().micros() == year.micros() * first
+  expect history.end().micros() == year.micros() * last
 }
