@@ -13,6 +13,6 @@
 6. The ranges of time and of visits describe the histories that I was given, at the percentage that I asked for.
 
 # Other rules
-- A model is refused if it has no states or lists one twice, or if a rate names an unknown state, jumps from a state to itself, repeats an earlier rate's jump, or is negative or not finite.
-- Observations are refused if there are none, or if one names an unknown state, or gives a state two likelihoods or one that's negative or not finite.
+- A model is refused if it has no states or lists one twice, or if a rate names an unknown state, jumps from a state to itself, repeats an earlier rate's jump, is negative or not finite, or has a `per` of 0 or less or of the longest Duration.
+- Observations are refused if there are none, or if one is at the first or last Moment, names an unknown state, or gives a state two likelihoods or one that's negative or not finite.
 - Observations can be given in any order. The first impossible one is the first by time, and by position among those at the same moment. A malformed observation is reported before an impossible one.

@@ -58,6 +58,7 @@ Histories run from the earliest observation to the latest. All states are equall
 The states at the observations, and at a few points between them, are drawn by forward filtering and backward sampling. Each stretch that has jumps is then halved until every jump has its time. No draw is rejected, so rare evidence and very uneven rates cost nothing extra.
 
 - Times are whole microseconds, as a Moment's are, and a history jumps at most once in each. So a state has to last for more than a microsecond on average, and one that lasts for only a few is visibly rounded. Evidence that needs two jumps in one microsecond is impossible.
+- A Duration holds about 36,000 years, and a Moment about 18,000 on each side of 1970. Stet's arithmetic stops at those limits, so a `per` or a date that has reached one is refused. Write a slower rate with a small `times`: 50 failures in a billion hours is `times: 50e-9, per: 1h`.
 - Odds are kept as logarithms, so unlikely evidence never rounds to impossible. But the odds of each choice are only good to about the logarithm's size times 10^-16, which starts to show once a state has had to outlast 10^12 of its mean stays.
 - A history holds every jump, so fast rates over a long period need memory to match.
 - Making a `Model` takes time in proportion to the cube of its number of states, so make one and reuse it.

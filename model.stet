@@ -5,6 +5,8 @@ import ./engine/weight { Weight }
 // While the system is in `from`, it jumps to `to` this many times, on average, in each `per`.
 pub data Rate { from: Text, to: Text, times: F64 = 1.0, per: Duration }
 
+const longest_duration = (1 << 60) * 1us
+
 // A number is a position in the list of rates.
 pub type ModelError =
   | no_states
@@ -13,6 +15,7 @@ pub type ModelError =
   | jump_to_itself(Int)
   | repeated_rate(Int)
   | invalid_rate(Int)
+  | per_too_long(Int)
   | too_fast(Text)
 
 ModelError is Shown {
@@ -25,6 +28,8 @@ ModelError is Shown {
       :repeated_rate(index) => "rates[{index}] is for the same jump as an earlier rate"
       :invalid_rate(index) =>
         "rates[{index}] needs a finite `times` of 0 or more, and a `per` over 0"
+      :per_too_long(index) =>
+        "rates[{index}] has a `per` that's too long for a Duration, so scale it and `times` down"
       :too_fast(state) =>
         "\"{state}\" is left once a microsecond or more, which is too fast to date"
     }
@@ -92,6 +97,9 @@ fn check_rates(states: [Text], rates: [Rate]) fails ModelError {
       fail :invalid_rate(index)
     }
 
+    // Any longer time, such as `1_000_000_000 * 1h`, is clamped to this, which speeds up its rate.
+    if rate.per == longest_duration { fail :per_too_long(index) }
+
     // A second rate might be meant to replace the first, or to add to it.
     if not jumps.add((rate.from, rate.to)) { fail :repeated_rate(index) }
   }
@@ -138,7 +146,7 @@ pub spec fn are_valid(rates: [Rate], states: [Text]) -> Bool {
       and rate.from != rate.to
       and rate.times.is_finite()
       and rate.times >= 0.0
-      and rate.per > 0s
+      and 0s < rate.per < rate.per + 1us  // It isn't the longest Duration.
       and every i in 0..j { rates[i].from != rate.from or rates[i].to != rate.to }
   }
 }

@@ -39,6 +39,12 @@ test "a rate has to be a real number of times in some length of time" {
   expect Model(on_off, [Rate { ..turns_off, per: each(0s, -1h) }]) fails :invalid_rate(0)
 }
 
+test "a rate's `per` can be any Duration but the longest" {
+  per = (1 << 60) * 1us
+  expect Model(on_off, [Rate { ..turns_off, per }]) fails :per_too_long(0)
+  expect Model(on_off, [Rate { ..turns_off, per: per - 1us }]).permits("on", "off")
+}
+
 test "a state has to last for more than a microsecond on average" {
   to_b = Rate { from: "a", to: "b", per: 2us }
   expect Model(["a", "b", "c"], [to_b]).permits("a", "b")
@@ -55,6 +61,10 @@ test "a refusal's message says which state or rate is at fault" {
     (:jump_to_itself(2), "rates[2] jumps from a state to itself"),
     (:repeated_rate(2), "rates[2] is for the same jump as an earlier rate"),
     (:invalid_rate(2), "rates[2] needs a finite `times` of 0 or more, and a `per` over 0"),
+    (
+      :per_too_long(2),
+      "rates[2] has a `per` that's too long for a Duration, so scale it and `times` down",
+    ),
     (:too_fast("on"), `"on" is left once a microsecond or more, which is too fast to date`),
   )
 

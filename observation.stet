@@ -12,9 +12,12 @@ pub type Evidence =
   // This only extends the period that histories cover.
   | nothing
 
+const farthest_from_epoch = (1 << 59) * 1us
+
 // A number is a position in the list of observations, as the caller gave it.
 pub type EvidenceError =
   | no_observations
+  | date_too_far(Int)
   | unknown_state(Int, Text)
   | repeated_state(Int, Text)
   | invalid_likelihood(Int, Text)
@@ -25,6 +28,8 @@ EvidenceError is Shown {
   fn text(self) -> Text {
     match self {
       :no_observations => "a history needs at least one observation, to give it a period"
+      :date_too_far(index) =>
+        "observations[{index}] is too far from 1970 for a Moment, which holds about 18,000 years"
       :unknown_state(index, state) => "observations[{index}] names \"{state}\", which isn't a state"
       :repeated_state(index, state) => "observations[{index}] has two likelihoods for \"{state}\""
       :invalid_likelihood(index, state) =>
@@ -70,6 +75,9 @@ internal fn check(observations: [Observation], states: [Text]) fails EvidenceErr
 
   if observations.is_empty() { fail :no_observations }
   for index, observation in observations {
+    // Any farther date is clamped to this one, which would shorten the period or merge sightings.
+    if (observation.at - Moment.epoch()).abs() == farthest_from_epoch { fail :date_too_far(index) }
+
     match observation.seen {
       :certainly(name) => check_name(index, name, states)
       :one_of(names) => for name in names { check_name(index, name, states) }
@@ -94,7 +102,8 @@ fn check_likelihoods(index: Int, pairs: [(Text, F64)], states: [Text]) fails Evi
 // Whether there are some observations, and each makes sense for a model with these states.
 pub spec fn are_well_formed(observations: [Observation], states: [Text]) -> Bool {
   observations.size > 0 and every observation in observations {
-    match observation.seen {
+    // It isn't at the first Moment or the last.
+    observation.at - 1us < observation.at < observation.at + 1us and match observation.seen {
       :certainly(name) => states.has(name)
       :one_of(names) => every name in names { states.has(name) }
       :likelihoods(pairs) => every j, pair in pairs {

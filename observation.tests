@@ -24,6 +24,13 @@ test "a state's likelihood is the one that was given, or else 1 or 0" {
 
 test "there has to be an observation" { expect check([], states) fails :no_observations }
 
+test "an observation can be at any Moment but the first and the last" {
+  direction = each(-1us, 1us)
+  at = Moment.epoch() + direction * (1 << 59)
+  expect check([Observation { at, seen: :nothing }], states) fails :date_too_far(0)
+  check([Observation { at: at - direction, seen: :nothing }], states)
+}
+
 test "evidence can only name the model's states" {
   expect check_second(:certainly("of")) fails :unknown_state(1, "of")
   expect check_second(:one_of(["on", "of"])) fails :unknown_state(1, "of")
@@ -41,6 +48,10 @@ test "a refusal's message says which observation is at fault" {
     (
       EvidenceError.no_observations,
       "a history needs at least one observation, to give it a period",
+    ),
+    (
+      :date_too_far(2),
+      "observations[2] is too far from 1970 for a Moment, which holds about 18,000 years",
     ),
     (:unknown_state(2, "of"), `observations[2] names "of", which isn't a state`),
     (:repeated_state(2, "on"), `observations[2] has two likelihoods for "on"`),

@@ -172,8 +172,8 @@ test "one observation gives a history of one moment" {
 }
 
 test "the unlikeliest evidence still gets sound histories" {
-  first = Moment.epoch() - 1us * (1 << 59)
-  last = Moment.epoch() + 1us * (1 << 59)
+  first = Moment.epoch() - 1us * ((1 << 59) - 1)
+  last = Moment.epoch() + 1us * ((1 << 59) - 1)
   posterior =
     Posterior(machine(), [saw("working", first), saw("working", last - 2us), saw("broken", last)])
   var rng = random.new(1)

@@ -19,7 +19,7 @@ fn climate() -> Model {
 
 test "a rate in each billion hours is refused, since a Duration can't hold them" {
   rate = Rate { from: "working", to: "broken", times: 1000.0, per: 1_000_000_000 * 1h }
-  expect Model(["working", "broken"], [rate]) fails _
+  expect Model(["working", "broken"], [rate]) fails :per_too_long(0)
 }
 
 test "dates that are too early for a Moment aren't mistaken for one moment" {
@@ -29,7 +29,7 @@ test "dates that are too early for a Moment aren't mistaken for one moment" {
     saw("cold", years_from_1970(-20_000)),
   ]
 
-  _ = Posterior(climate(), observations) catch e { expect e is not :impossible(_) }
+  expect Posterior(climate(), observations) fails :date_too_far(1)
 }
 
 // Some histories of a part that fails once in a million hours, however that's written.
@@ -41,7 +41,7 @@ fn lives(times: F64, per: Duration) -> List<List<Stay>> {
 
 test "a rate gives the same histories in any unit of time, unless that's too long and is refused" {
   hours = each(1..=9) * Int(10).pow(each(0..=15))
-  drawn = lives(F64(hours) / 1e6, hours * 1h) catch _ {
+  drawn = lives(F64(hours) / 1e6, hours * 1h) catch :per_too_long(0) {
     expect hours > 36_000 * 365 * 24
     return
   }
@@ -55,8 +55,7 @@ test "histories run between the dates that were meant, unless one is too far off
 ) {
   last = Int(first) + gap + 1
   observations = [saw("warm", years_from_1970(first)), saw("cold", years_from_1970(last))]
-  posterior = Posterior(climate(), observations) catch e {
-    expect e is not :impossible(_)
+  posterior = Posterior(climate(), observations) catch :date_too_far(_) {
     expect first < -18_000 or last > 18_000
     return
   }
