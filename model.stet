@@ -57,6 +57,7 @@ pub fn Model.new(take states: List<Text>, take rates: List<Rate>) -> Model fails
   }
 
   claim (succeeds or fails :too_fast(_)) == is_well_formed(old states, old rates)
+  claim if fails fault { fault.is_true_of(old states, old rates) }
   claim never panics
   claim terminates
 
@@ -77,6 +78,9 @@ pub fn Model.permits(self, from: Str, to: Str) -> Bool {
 
 fn check_states(states: [Text]) fails ModelError {
   claim succeeds == (states.size > 0 and are_distinct(states))
+  claim if fails fault {
+    every rates: List<Rate> { fault.is_true_of(states, rates) }
+  }
 
   if states.is_empty() { fail :no_states }
   for index, state in states {
@@ -87,6 +91,7 @@ fn check_states(states: [Text]) fails ModelError {
 fn check_rates(states: [Text], rates: [Rate]) fails ModelError {
   claim succeeds == are_valid(rates, states)
   claim never (fails :too_fast(_))
+  claim if fails fault { fault.is_true_of(states, rates) }
 
   var jumps = Set<(Text, Text)>()
   for index, rate in rates {
@@ -108,6 +113,8 @@ fn check_rates(states: [Text], rates: [Rate]) fails ModelError {
 // The chance that a state isn't left in one microsecond.
 fn chance_of_staying(state: Str, rates: [Rate]) -> Weight fails ModelError {
   claim if succeeds { result.is_possible() }
+  claim succeeds or fails :too_fast(_)
+  claim if fails :too_fast(name) { name == state }
 
   var leaving = 0.0
   for rate in rates {
@@ -148,6 +155,25 @@ pub spec fn are_valid(rates: [Rate], states: [Text]) -> Bool {
       and rate.times >= 0.0
       and 0s < rate.per < rate.per + 1us  // It isn't the longest Duration.
       and every i in 0..j { rates[i].from != rate.from or rates[i].to != rate.to }
+  }
+}
+
+// Whether the state or rate that a refusal names has the fault that it's blamed for.
+pub spec fn ModelError.is_true_of(self, states: [Text], rates: [Rate]) -> Bool {
+  match self {
+    :no_states => states.is_empty()
+    :repeated_state(name) => any j, state in states { state == name and states[..j].has(name) }
+    :unknown_state(index, name) => rates.get(index) is some(rate)
+      and (name == rate.from or name == rate.to)
+      and not states.has(name)
+    :jump_to_itself(index) => rates.get(index) is some(rate) and rate.from == rate.to
+    :repeated_rate(index) => rates.get(index) is some(rate)
+      and any i in 0..index { rates[i].from == rate.from and rates[i].to == rate.to }
+    :invalid_rate(index) => rates.get(index) is some(rate)
+      and (not rate.times.is_finite() or rate.times < 0.0 or rate.per <= 0s)
+    :per_too_long(index) => rates.get(index) is some(rate) and rate.per + 1us == rate.per
+    // That this state is too fast is only tested.
+    :too_fast(name) => states.has(name)
   }
 }
 

@@ -53,6 +53,11 @@ test "a state has to last for more than a microsecond on average" {
   expect Model(["a", "b"], [Rate { ..to_b, times: F64.max_value() }]) fails :too_fast("a")
 }
 
+test "the state that's named as too fast is the one that is" {
+  rates = [turns_off, Rate { from: "off", to: "on", per: 1us }]
+  expect Model(on_off, rates) fails :too_fast("off")
+}
+
 test "a refusal's message says which state or rate is at fault" {
   (error, message) = each(
     (ModelError.no_states, "a model needs at least one state"),
