@@ -78,6 +78,7 @@ These hold for any model, observations, seed and percentage.
 - If an observation is reported as impossible, it's the first: some history of the model agrees with all those before it, and none agrees with it as well. So unlikely evidence is never called impossible.
 - If evidence is accepted, some history agrees with all of it, and drawing one finishes without a panic.
 - Observations are refused as malformed just when they are, by the rules in NOTES.md. So are a model's states and rates, which may also be refused as too fast.
+- When input is refused as malformed, the state, rate or observation that's named does have that fault.
 
 **Ranges,** of both time and visits
 - They're of the sample's own histories, for the state that was asked for, and each of the five values is one that some history has.
@@ -95,4 +96,4 @@ Making a `Model`, a `Posterior` or a `Sample`, and asking for ranges, never pani
 - That histories are drawn with the right odds. They're compared with a listing of every history in small worlds, and with textbook formulas for unbroken time, where a jump takes from seconds to thousands of years. Other tests use likelihoods from 10^-300 to 10^300, and check that the odds recover after extremely unlikely evidence.
 - That a seed repeats its histories, and that a sample's histories are drawn separately from each other and from another seed's.
 - That the percentage is 90 if it's left out.
-- Which models are too fast, which fault is named when input is malformed, and the wording of the messages.
+- Which states are too fast, and the wording of the messages. The proofs alone would let any model be refused as too fast.

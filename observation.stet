@@ -72,6 +72,7 @@ internal fn Evidence.likelihood(self, state: Str) -> Weight {
 internal fn check(observations: [Observation], states: [Text]) fails EvidenceError {
   claim succeeds == are_well_formed(observations, states)
   claim never (fails :impossible(_))
+  claim if fails fault { fault.is_true_of(observations, states) }
 
   if observations.is_empty() { fail :no_observations }
   for index, observation in observations {
@@ -114,5 +115,35 @@ pub spec fn are_well_formed(observations: [Observation], states: [Text]) -> Bool
       }
       :nothing => true
     }
+  }
+}
+
+// Whether the observation that a refusal names has the fault that it's blamed for.
+pub spec fn EvidenceError.is_true_of(self, observations: [Observation], states: [Text]) -> Bool {
+  match self {
+    :no_observations => observations.is_empty()
+    :date_too_far(index) => observations.get(index) is some(each)
+      and (each.at - 1us == each.at or each.at + 1us == each.at)
+    :unknown_state(index, name) =>
+      observations.get(index) is some(each) and each.seen.names(name) and not states.has(name)
+    :repeated_state(index, name) => observations.get(index) is some(each)
+      and each.seen is :likelihoods(pairs)
+      and any j, pair in pairs {
+        pair.0 == name and any i in 0..j { pairs[i].0 == name }
+      }
+    :invalid_likelihood(index, name) => observations.get(index) is some(each)
+      and each.seen is :likelihoods(pairs)
+      and any pair in pairs { pair.0 == name and (not pair.1.is_finite() or pair.1 < 0.0) }
+    // This depends on the rates, so `Posterior.new` has a separate claim for it.
+    :impossible(_) => true
+  }
+}
+
+spec fn Evidence.names(self, state: Str) -> Bool {
+  match self {
+    :certainly(name) => name == state
+    :one_of(names) => names.has(state)
+    :likelihoods(pairs) => any pair in pairs { pair.0 == state }
+    :nothing => false
   }
 }

@@ -25,6 +25,7 @@ pub fn Posterior.new(take model: Model, take observations: List<Observation>) ->
       and filter.are_explicable_before(old model, old observations, index)
   }
 
+  claim if fails fault { fault.is_true_of(old observations, (old model).states) }
   claim if succeeds { filter.are_explicable(old model, old observations) }
   claim if succeeds {
     identical(result.model, old model) and identical(result.observations, old observations)
