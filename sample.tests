@@ -42,7 +42,7 @@ test "a seed repeats its histories, and a larger count adds to them" {
   few = Sample(breakdown(), 3, 1).histories
   expect few.size == 3 and few[0] != few[1]
   expect Sample(breakdown(), 5, 1).histories.starts_with(few)
-  expect Sample(breakdown(), 3, 2).histories.all(history => not few.has(history))
+  expect Sample(breakdown(), 3, each(2, -1)).histories.all(history => not few.has(history))
 }
 
 test "no history is repeated in a large sample, or by a seed that differs in one bit" {
