@@ -3,6 +3,9 @@
 - **Which period does a history cover?** The spec doesn't say. It runs from the earliest observation to the latest, and an observation that says nothing extends it.
 - **Where does a history start?** The spec gives no starting odds, so all states are equally likely until the earliest observation is weighed.
 - **What is a range?** It's the middle 90% of the drawn histories, or another percentage that the caller chooses, together with the extremes and the median.
+- **How large may the input be?** The spec gives no sizes, and none is refused. A model of 500 states takes about 40 seconds to make, even if it has few rates, and a sample with too many jumps runs out of memory. The alternatives are a method for sparse models, and ranges that don't keep their histories.
+- **How unlikely may evidence be?** However unlikely, it's accepted and its histories keep rules 1 to 3. But rule 5 slips without a warning once a state has had to outlast more than 10^12 of its mean stays. At 10^15, a jump's 95th percentile is at 86% of the gap where it should be at 95%. The alternative is to refuse such evidence as too unlikely to weigh.
+- **Are 18,000 years on each side of 1970 enough?** A Moment holds no more, so a date at that limit is refused. Geological time would need another type for dates.
 
 # Rules that must always hold
 1. A history only makes jumps that I permitted, each later than the one before.

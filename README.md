@@ -41,8 +41,8 @@ demo/main.stet draws the same week as timelines. Build it with `stet build demo/
 | `Model(states, rates)` | Checks a model, or fails with a `ModelError`. A jump is permitted only if it has a rate above 0. |
 | `Posterior(model, observations)` | Weighs observations, given in any order, or fails with an `EvidenceError`. `:impossible(index)` gives the position in your list of the earliest one that no history can explain. |
 | `posterior.draw(edit rng)` | Draws one `History`, with a `random.Rng` of yours. |
-| `Sample(posterior, count, seed)` | Draws independent `histories`. The same seed gives the same ones. |
-| `sample.ranges(percent)`, `sample.ranges_for(state, percent)` | Gives a `Range` of `time` and of `visits`, for every state or for one. A range has `min`, `low`, `median`, `high` and `max`, and at least `percent` of the histories lie from `low` to `high`. That's 90 if it's left out. |
+| `Sample(posterior, count, seed)` | Draws `count` independent `histories`, which has to be at least 1. The same seed gives the same ones. |
+| `sample.ranges(percent)`, `sample.ranges_for(state, percent)` | Gives a `Range` of `time` and of `visits`, for every state or for one. A range has `min`, `low`, `median`, `high` and `max`, and at least `percent` of the histories lie from `low` to `high`. That's from 1 to 100, and 90 if it's left out. |
 | `history.stays`, `state_at(moment)`, `time_in(state)`, `visits_to(state)` | Reads a history. Its first stay counts as a visit. A misspelled state fails with `UnknownState`. |
 
 | What was `seen` | Meaning |
@@ -58,15 +58,15 @@ Histories run from the earliest observation to the latest. All states are equall
 The states at the observations, and at a few points between them, are drawn by forward filtering and backward sampling. Each stretch that has jumps is then halved until every jump has its time. No draw is rejected, so rare evidence and very uneven rates cost nothing extra.
 
 - Times are whole microseconds, as a Moment's are, and a history jumps at most once in each. So a state has to last for more than a microsecond on average, and one that lasts for only a few is visibly rounded. Evidence that needs two jumps in one microsecond is impossible.
-- A Duration holds about 36,000 years, and a Moment about 18,000 on each side of 1970. Stet's arithmetic stops at those limits, so a `per` or a date that has reached one is refused. Write a slower rate with a small `times`: 50 failures in a billion hours is `times: 50e-9, per: 1h`.
+- A Duration holds about 36,000 years, and a Moment about 18,000 on each side of 1970. Stet's arithmetic stops at those limits, so a `per` or a date that has reached one is refused. Write a slower rate with a small `times`: 50 failures in a billion hours is `times: 50e-9, per: 1h`. For a jump that never happens, give no rate, since `per: forever` means about 31 years.
 - Odds are kept as logarithms, so unlikely evidence never rounds to impossible. But the odds of each choice are only good to about the logarithm's size times 10^-16, which starts to show once a state has had to outlast 10^12 of its mean stays.
-- A history holds every jump, so fast rates over a long period need memory to match.
+- A history holds every jump, at about 60 bytes each, and a `Sample` holds every history. So 1,000 histories of two jumps an hour for ten years take 10 GB. `posterior.draw` lets you keep one at a time.
 - Making a `Model` takes time in proportion to the cube of its number of states, so make one and reuse it.
 
-On the machine that it was written on, a model of 200 states took about 3 seconds to make. A history of a million jumps, 100,000 short histories, and 10 histories through 50,000 observations each took under a second (test/large.stet).
+On the machine that it was written on, a model of 200 states took about 3 seconds to make, and one of 500 took about 40. A history of a million jumps, 100,000 short histories, and 10 histories through 50,000 observations each took under a second (test/large.stet).
 
 ## What's proved
-These hold for any model, observations, seed and percentage.
+These hold for any model, observations and seed, with a `count` of 1 or more and a `percent` from 1 to 100. Any other `count` or `percent` panics in the code that passes it.
 
 **Each history that's drawn**
 - Each jump goes to a different state, has a rate above 0, and comes later than the one before.
