@@ -42,7 +42,7 @@ pub type Model {
   internal readonly spans: Frozen<List<Span>>,
 }
   claim is_well_formed(@states, @rates)
-  claim span.is_ladder(@spans, @states.size)
+  claim span.is_ladder(@spans, @states.size) and span.can_fill(@spans, longest_duration)
   // One microsecond can hold just the jumps that the rates permit.
   claim every from in 0..@states.size {
     every to in 0..@states.size {
@@ -67,7 +67,8 @@ pub fn Model.new(take states: List<Text>, take rates: List<Rate>) -> Model fails
   var stays = List<Weight>()
   for state in states { stays.push(chance_of_staying(state, rates)) }
   jumps = states.map(from => chances_of_jumping(from, states, rates))
-  Model { states: Frozen.of(states), rates, spans: Frozen.of(span.ladder(stays, jumps)) }
+  spans = span.ladder(stays, jumps, longest_duration)
+  Model { states: Frozen.of(states), rates, spans: Frozen.of(spans) }
 }
 
 pub fn Model.permits(self, from: Str, to: Str) -> Bool {

@@ -28,16 +28,24 @@ pub type Split = second_half | first_half | both_halves(Int)
 // The longest Duration is 2^60 microseconds.
 pub const longest_level = 60
 
-// Returns the spans of every length, where the one at level k lasts for 2^k microseconds. It's
-// given the chances of each state being kept, and of each jump being made, in one microsecond.
-pub fn ladder(take stays: List<Weight>, take jumps: List<List<Weight>>) -> List<Span> {
+// Returns the spans that last for up to `longest`, where the one at level k lasts for 2^k
+// microseconds. It's given the chances of each state being kept, and of each jump being made, in
+// one microsecond.
+pub fn ladder(
+  take stays: List<Weight>,
+  take jumps: List<List<Weight>>,
+  longest: Duration,
+) -> List<Span> {
   proved require is_square(jumps, stays.size)
   proved require every stay in stays { stay.is_possible() }
-  claim is_ladder(result, (old stays).size)
+  claim is_ladder(result, (old stays).size) and can_fill(result, longest)
   claim identical(result[0].moves, old jumps)
 
   var spans: List<Span> = [Span { length: 1us, stays, moves: jumps }]
-  for level in 0..longest_level { spans.push(spans[level].doubled()) }
+  for level in 0..longest_level {
+    if spans[level].length > longest / 2 { break }
+    spans.push(spans[level].doubled())
+  }
 
   spans
 }
@@ -177,11 +185,16 @@ pub spec fn Span.doubles(self, half: Span) -> Bool {
 }
 
 pub spec fn is_ladder(spans: [Span], state_count: Int) -> Bool {
-  spans.size == longest_level + 1
+  1 <= spans.size <= longest_level + 1
     and (every level, each in spans {
       each.length.micros() == 1 << level and each.stays.size == state_count
     })
     and every level in 1..spans.size { spans[level].doubles(spans[level - 1]) }
+}
+
+// Whether a length of time has no more bits than the ladder has levels.
+pub spec fn can_fill(spans: [Span], length: Duration) -> Bool {
+  spans.size <= longest_level + 1 and length.micros() < 1 << spans.size
 }
 
 pub spec fn is_square(rows: [List<Weight>], size: Int) -> Bool {

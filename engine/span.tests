@@ -1,8 +1,9 @@
 // Two states, which are left at these rates for each microsecond.
-fn two_states(there: F64, back: F64) -> List<Span> {
+fn two_states(there: F64, back: F64, longest: Duration = 1us * (1 << 60)) -> List<Span> {
   ladder(
     [:log((-there).log1p()), :log((-back).log1p())],
     [[:zero, Weight.of(there)], [Weight.of(back), :zero]],
+    longest,
   )
 }
 
@@ -23,6 +24,11 @@ test "two states follow the textbook formula for continuous time" {
 
 test "the longest span reaches from the first Moment to the last" {
   expect two_states(0.5, 0.5)[longest_level].length.micros() == 1 << 60
+}
+
+test "a ladder stops at the last span that fits in the time that it's made for" {
+  (longest, levels) = each((1us, 1), (2us, 2), (7us, 3), (8us, 4), (24h, 37))
+  expect two_states(0.5, 0.5, longest).size == levels
 }
 
 test "a state that can't be left never is, and one that can may always be kept" {
