@@ -6,6 +6,7 @@ import ./engine/weight
 import ./filter { Step, Waypoint }
 import ./history { History }
 import ./model { Model }
+import ./stage { Stage }
 
 // The state at a waypoint, and whether there were any jumps since the one before.
 data Drawn { state: Int, has_moved: Bool }
@@ -32,10 +33,12 @@ pub fn draw(edit rng: Rng, model: Model, waypoints: [Waypoint]) -> History {
     }
 
     :waited(level) = waypoints[index].step else continue
+    during = waypoints[index].stage
     if drawn[index].has_moved {
-      fill_jumps(edit history, edit rng, model, level, drawn[index - 1].state, drawn[index].state)
+      (from, to) = (drawn[index - 1].state, drawn[index].state)
+      fill_jumps(edit history, edit rng, model, during, level, from, to)
     } else {
-      history.stay_for(model.spans[level].length)
+      history.stay_for(during.spans[level].length)
     }
   }
 
@@ -64,7 +67,8 @@ fn sample_backward(edit rng: Rng, model: Model, waypoints: [Waypoint]) -> List<D
 
     if waypoints[index].step is :waited(level) {
       (before, after) = (waypoints[index - 1].belief[..], waypoints[index].belief[..])
-      if model.spans[level].draw_arrival(edit rng, before, after, state) is :moved_from(from) {
+      wait = waypoints[index].stage.spans[level]
+      if wait.draw_arrival(edit rng, before, after, state) is :moved_from(from) {
         drawn[index].has_moved = true
         state = from
       }
@@ -78,7 +82,15 @@ fn sample_backward(edit rng: Rng, model: Model, waypoints: [Waypoint]) -> List<D
 
 // Extends a history by a span that has at least one jump, by halving it until each jump has a
 // microsecond to itself. So the work depends on the jumps that are made, and not on the rates.
-fn fill_jumps(edit history: History, edit rng: Rng, model: Model, level: Int, from: Int, to: Int) {
+fn fill_jumps(
+  edit history: History,
+  edit rng: Rng,
+  model: Model,
+  during: Stage,
+  level: Int,
+  from: Int,
+  to: Int,
+) {
   require 0 <= level <= span.longest_level
   proved require model.spans[level].can_move(from, to) and history.states == model.states
   proved require history.follows(model.rates) and history.last_state() == model.states[from]
@@ -94,19 +106,19 @@ fn fill_jumps(edit history: History, edit rng: Rng, model: Model, level: Int, fr
     return
   }
 
-  half = model.spans[level - 1]
-  match model.spans[level].draw_split(edit rng, half, from, to) {
+  half = during.spans[level - 1]
+  match during.spans[level].draw_split(edit rng, half, from, to) {
     :second_half => {
       history.stay_for(half.length)
-      fill_jumps(edit history, edit rng, model, level - 1, from, to)
+      fill_jumps(edit history, edit rng, model, during, level - 1, from, to)
     }
     :first_half => {
-      fill_jumps(edit history, edit rng, model, level - 1, from, to)
+      fill_jumps(edit history, edit rng, model, during, level - 1, from, to)
       history.stay_for(half.length)
     }
     :both_halves(middle) => {
-      fill_jumps(edit history, edit rng, model, level - 1, from, middle)
-      fill_jumps(edit history, edit rng, model, level - 1, middle, to)
+      fill_jumps(edit history, edit rng, model, during, level - 1, from, middle)
+      fill_jumps(edit history, edit rng, model, during, level - 1, middle, to)
     }
   }
 }

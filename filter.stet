@@ -4,17 +4,22 @@ part proofs/filter, proofs/timelines
 import ./engine/span
 import ./engine/weight { Weight }
 import ./history { History }
+import ./leg { Leg }
 import ./model { Model }
 import ./observation { EvidenceError, Observation }
+import ./stage { Ladders, Stage }
 import ./timeline { Timeline }
 
-// What happened since the previous waypoint. A wait lasts for the model's span at that level.
-pub type Step = started | waited(Int) | observed
+// What happened since the previous waypoint. A wait lasts for the stage's span at that level.
+pub type Step = started | waited(Int) | observed | turned
 
 // The belief has a weight for each state, which only takes account of the steps so far.
-pub data Waypoint { at: Moment, step: Step, belief: List<Weight> }
+pub data Waypoint { at: Moment, step: Step, stage: Frozen<Stage>, belief: List<Weight> }
 
-// Returns a waypoint for each observation, and for each of the spans that make up the gaps.
+// Returns a waypoint for each observation, each leg, and each of the spans that make up the gaps.
+//
+// A "throughout" that's possible at its start is possible as a whole, since the system may stay
+// where it is. So one pass finds the first impossible observation, without looking ahead.
 pub fn forward(model: Model, observations: [Observation]) -> List<Waypoint> fails EvidenceError {
   require not observations.is_empty()
   claim succeeds or fails :impossible(_)
@@ -30,43 +35,36 @@ pub fn forward(model: Model, observations: [Observation]) -> List<Waypoint> fail
   }
 
   order = observations.sorted_indexes((a, b) => a.at < b.at)
-  belief = model.states.map(_ => Weight.of(1.0))
-  var waypoints: List<Waypoint> = [
-    Waypoint { at: observations[order[0]].at, step: :started, belief },
-  ]
-  for done, index in order {
-    invariant is_chain(waypoints, model) and waypoints[0].at == observations[order[0]].at
-    invariant latest(waypoints).at == observations[order[max(done - 1, 0)]].at
-    invariant every history: History {
-      if history.obeys(model)
-          and history.start() <= waypoints[0].at
-          and (every k in 0..done { history.agrees_with(observations[order[k]]) }) {
-        latest(waypoints).admits(history, model)
-      }
+  legs = leg.split(observations, model.states)
+  var ladders = Ladders(legs[legs.size - 1].end - legs[0].start)
+  var waypoints: List<Waypoint> = [started(model, legs[0])], done = 0
+  for number, next in legs {
+    if number > 0 {
+      waypoints.push(turned(latest(waypoints), model, next, edit ladders))
     }
 
-    invariant every k in 0..done {
-      any waypoint in waypoints { waypoint.heeds(model, observations[order[k]]) }
+    while done < order.size and observations[order[done]].at <= next.end {
+      index = order[done]
+      wait_until(edit waypoints, model, observations[index].at)
+      weighed = observed(latest(waypoints), model, observations[index]) else fail :impossible(index)
+      waypoints.push(weighed)
+      done += 1
     }
 
-    observation = observations[index]
-    wait_until(edit waypoints, model, observation.at)
-    prove every history: History {
-      if history.obeys(model) and history.agrees_through(observations, index) {
-        latest(waypoints).admits(history, model) and history.agrees_with(observation)
-      }
-    } by {
-      prove every k in 0..=done { history.agrees_with(observations[order[k]]) }
-      prove history.agrees_with(observations[order[0]])
-    }
-
-    proof earlier_are_explicable(model, waypoints, observations, order, done)
-    weighed = observed(latest(waypoints), model, observation) else fail :impossible(index)
-    waypoints.push(weighed)
+    wait_until(edit waypoints, model, next.end)
   }
 
-  proof all_are_explicable(model, waypoints, observations)
   waypoints
+}
+
+fn started(model: Model, first: Leg) -> Waypoint {
+  belief = model.states.map(_ => Weight.of(1.0))
+  Waypoint { at: first.start, step: :started, stage: Frozen.of(Stage.plain(model, first)), belief }
+}
+
+// Moves on to the next leg.
+fn turned(before: Waypoint, model: Model, next: Leg, edit ladders: Ladders) -> Waypoint {
+  Waypoint { ..before, step: :turned, stage: Frozen.of(Stage(model, next, edit ladders)) }
 }
 
 fn latest(waypoints: [Waypoint]) -> read Waypoint {
@@ -82,11 +80,13 @@ fn wait_until(edit waypoints: List<Waypoint>, model: Model, end: Moment) {
   claim keeps(waypoints, old waypoints)
   claim latest(waypoints).loses_nothing_of(latest(old waypoints), model)
 
-  for level in reverse 0..model.spans.size {
+  for level in reverse 0..latest(waypoints).stage.spans.size {
     invariant 0 <= (end - latest(waypoints).at).micros() < 1 << level
 
     before = latest(waypoints)
-    if model.spans[level].length <= end - before.at { waypoints.push(waited(before, model, level)) }
+    if before.stage.spans[level].length <= end - before.at {
+      waypoints.push(waited(before, model, level))
+    }
   }
 }
 
@@ -100,9 +100,9 @@ fn waited(before: Waypoint, model: Model, level: Int) -> Waypoint {
     result.loses_nothing_of(before, model)
   }
 
-  wait = model.spans[level]
-  proof wait_loses_nothing(before, model, level, before.at + wait.length)
-  Waypoint { at: before.at + wait.length, step: :waited(level), belief: wait.carry(before.belief) }
+  wait = before.stage.spans[level]
+  belief = wait.carry(before.belief)
+  Waypoint { at: before.at + wait.length, step: :waited(level), stage: before.stage, belief }
 }
 
 // Returns none if the observation rules out every state that was possible.
@@ -128,7 +128,8 @@ fn observed(before: Waypoint, model: Model, observation: Observation) -> Waypoin
   if not sum.is_possible() { return none }
 
   // Without rescaling, the logarithms would grow with each observation, and lose their precision.
-  Waypoint { at: before.at, step: :observed, belief: weights.map(each => each.share_of(sum)) }
+  belief = weights.map(each => each.share_of(sum))
+  Waypoint { at: before.at, step: :observed, stage: before.stage, belief }
 }
 
 // These are the terms of the claims.

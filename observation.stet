@@ -1,6 +1,7 @@
 // What was seen of the system, and when.
 import ./engine/weight { Weight }
 
+// For a stretch of time, `at` is its start.
 pub data Observation { at: Moment, seen: Evidence }
 
 pub type Evidence =
@@ -11,6 +12,8 @@ pub type Evidence =
   | likelihoods(List<(Text, F64)>)
   // This only extends the period that histories cover.
   | nothing
+  // It was in these states for the whole stretch, which includes its start but not its end.
+  | throughout(states: List<Text>, until: Moment)
 
 const farthest_from_epoch = (1 << 59) * 1us
 
@@ -21,6 +24,7 @@ pub type EvidenceError =
   | unknown_state(Int, Text)
   | repeated_state(Int, Text)
   | invalid_likelihood(Int, Text)
+  | ends_too_soon(Int)
   // Some history explains all the observations before this one in time, but none explains it too.
   | impossible(Int)
 
@@ -34,24 +38,36 @@ EvidenceError is Shown {
       :repeated_state(index, state) => "observations[{index}] has two likelihoods for \"{state}\""
       :invalid_likelihood(index, state) =>
         "observations[{index}] needs a finite likelihood of 0 or more for \"{state}\""
+      :ends_too_soon(index) => "observations[{index}] needs an end that's later than its start"
       :impossible(index) => "observations[{index}] is the first that no history can explain"
     }
   }
 }
 
-// Whether the system may have been in this state.
+// The earliest time that it gives.
+pub fn Observation.start(self) -> Moment { @at }
+
+// The latest time that it gives.
+pub fn Observation.end(self) -> Moment {
+  if @seen is :throughout(_, until) { until } else { @at }
+}
+
+// Whether it's about more than one moment.
+internal fn Observation.is_stretch(self) -> Bool { @seen is :throughout(_, _) }
+
+// Whether the system may have been in this state at the observation's `at`.
 pub fn Evidence.allows(self, state: Str) -> Bool {
   // The other claims are in terms of this function, so it has one of its own.
   claim result == match self {
     :certainly(name) => state == name
-    :one_of(names) => names.has(state)
+    :one_of(names) | :throughout(names, _) => names.has(state)
     :likelihoods(pairs) => any pair in pairs { pair.0 == state and pair.1 > 0.0 }
     :nothing => true
   }
 
   match self {
     :certainly(name) => name == state
-    :one_of(names) => names.any(name => name == state)
+    :one_of(names) | :throughout(names, _) => names.any(name => name == state)
     :likelihoods(pairs) => pairs.any(((name, likelihood)) => name == state and likelihood > 0.0)
     :nothing => true
   }
@@ -76,17 +92,25 @@ internal fn check(observations: [Observation], states: [Text]) fails EvidenceErr
 
   if observations.is_empty() { fail :no_observations }
   for index, observation in observations {
-    // Any farther date is clamped to this one, which would shorten the period or merge sightings.
-    if (observation.at - Moment.epoch()).abs() == farthest_from_epoch { fail :date_too_far(index) }
+    if is_too_far(observation.start()) or is_too_far(observation.end()) {
+      fail :date_too_far(index)
+    }
 
     match observation.seen {
       :certainly(name) => check_name(index, name, states)
       :one_of(names) => for name in names { check_name(index, name, states) }
       :likelihoods(pairs) => check_likelihoods(index, pairs, states)
       :nothing => {}
+      :throughout(names, until) => {
+        for name in names { check_name(index, name, states) }
+        if until <= observation.at { fail :ends_too_soon(index) }
+      }
     }
   }
 }
+
+// Any farther date is clamped to this one, which would shorten the period or merge sightings.
+fn is_too_far(at: Moment) -> Bool { (at - Moment.epoch()).abs() == farthest_from_epoch }
 
 fn check_name(index: Int, name: Str, states: [Text]) fails EvidenceError {
   if not states.has(name) { fail :unknown_state(index, name) }
@@ -114,6 +138,8 @@ pub spec fn are_well_formed(observations: [Observation], states: [Text]) -> Bool
           and every i in 0..j { pairs[i].0 != pair.0 }
       }
       :nothing => true
+      :throughout(names, until) => observation.at < until < until + 1us
+        and every name in names { states.has(name) }
     }
   }
 }
@@ -123,7 +149,7 @@ pub spec fn EvidenceError.is_true_of(self, observations: [Observation], states: 
   match self {
     :no_observations => observations.is_empty()
     :date_too_far(index) => observations.get(index) is some(each)
-      and (each.at - 1us == each.at or each.at + 1us == each.at)
+      and any at in [each.start(), each.end()] { at - 1us == at or at + 1us == at }
     :unknown_state(index, name) =>
       observations.get(index) is some(each) and each.seen.names(name) and not states.has(name)
     :repeated_state(index, name) => observations.get(index) is some(each)
@@ -134,6 +160,9 @@ pub spec fn EvidenceError.is_true_of(self, observations: [Observation], states: 
     :invalid_likelihood(index, name) => observations.get(index) is some(each)
       and each.seen is :likelihoods(pairs)
       and any pair in pairs { pair.0 == name and (not pair.1.is_finite() or pair.1 < 0.0) }
+    :ends_too_soon(index) => observations.get(index) is some(each)
+      and each.seen is :throughout(_, until)
+      and until <= each.at
     // This depends on the rates, so `Posterior.new` has a separate claim for it.
     :impossible(_) => true
   }
@@ -142,7 +171,7 @@ pub spec fn EvidenceError.is_true_of(self, observations: [Observation], states: 
 spec fn Evidence.names(self, state: Str) -> Bool {
   match self {
     :certainly(name) => name == state
-    :one_of(names) => names.has(state)
+    :one_of(names) | :throughout(names, _) => names.has(state)
     :likelihoods(pairs) => any pair in pairs { pair.0 == state }
     :nothing => false
   }

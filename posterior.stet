@@ -39,19 +39,19 @@ pub fn Posterior.new(take model: Model, take observations: List<Observation>) ->
   Posterior { model, observations, waypoints }
 }
 
-// The time of the earliest observation, where every history starts.
+// The earliest time that an observation gives, where every history starts.
 pub fn Posterior.start(self) -> Moment {
-  claim any observation in @observations { observation.at == result }
-  claim every observation in @observations { result <= observation.at }
+  claim any observation in @observations { observation.start() == result }
+  claim every observation in @observations { result <= observation.start() }
 
   proof filter.times_never_fall(@waypoints, @model, @waypoints.size - 1)
   @waypoints[0].at
 }
 
-// The time of the latest observation, where every history ends.
+// The latest time that an observation gives, where every history ends.
 pub fn Posterior.end(self) -> Moment {
-  claim any observation in @observations { observation.at == result }
-  claim every observation in @observations { observation.at <= result }
+  claim any observation in @observations { observation.end() == result }
+  claim every observation in @observations { observation.end() <= result }
 
   proof filter.times_never_fall(@waypoints, @model, @waypoints.size - 1)
   @waypoints[@waypoints.size - 1].at
@@ -73,6 +73,6 @@ pub spec fn Posterior.is_explained_by(self, history: History) -> Bool {
   history.states == @model.states
     and history.obeys(@model)
     and (every observation in @observations { history.agrees_with(observation) })
-    and (any observation in @observations { observation.at == history.start() })
-    and (any observation in @observations { observation.at == history.end() })
+    and (any observation in @observations { observation.start() == history.start() })
+    and (any observation in @observations { observation.end() == history.end() })
 }

@@ -1,33 +1,11 @@
-import histories { History, Model, Observation, Posterior, Rate, Sample }
+import histories { Model, Observation, Posterior, Rate, Sample }
 import random
 import ./machine { day, machine, saw }
+import ./odds { expect_mean, is_plausible, path_of }
 import ./rules { expect_sound }
 import ./worlds { World }
 
 const year = 365 * 24h
-
-// The state at each tick, read straight from the stays.
-fn path_of(history: History, tick: Duration) -> List<Int> {
-  var path = List<Int>()
-  for index, stay in history.stays {
-    state = worlds.states.find(stay.state) else panic("it's one of the world's states")
-    end = if index == history.stays.size - 1 { stay.end + 1us } else { stay.end }
-    while history.start() + path.size * tick < end { path.push(state) }
-  }
-
-  path
-}
-
-// By Chernoff's bound, a fair count is this far from its mean less than once in 10^10 tries.
-fn is_plausible(count: Int, mean: F64) -> Bool {
-  surprise = if count == 0 {
-    mean
-  } else {
-    F64(count) * (F64(count) / mean).ln() - F64(count) + mean
-  }
-
-  surprise < 24.0
-}
 
 fn expect_exact_odds(world: World, draws: Int, seed: Int, tick: Duration = 1us) {
   paths = world.explanations(tick)
@@ -98,15 +76,6 @@ test "a state's totals are what you'd get by looking at every microsecond" (
     expect history.time_in(state) == 1us * path[..path.size - 1].count(each => each == position)
     expect history.visits_to(state) == path.chunks_by(each => each).count(run => run[0] == position)
   }
-}
-
-// Checks the mean of something over many histories, to within four standard errors.
-fn expect_mean(posterior: Posterior, expected: F64, measure: fn(History) -> F64) {
-  var rng = random.new(1), values = List<F64>()
-  for _ in 0..10_000 { values.push(measure(posterior.draw(edit rng))) }
-  mean = values.sum() / 10_000.0
-  variance = values.sum(value => (value - mean).powi(2)) / 10_000.0
-  expect (mean - expected).abs() < 4.0 * (variance / 10_000.0).sqrt()
 }
 
 test "a breakdown's time follows an exponential that's cut off at the sighting" {

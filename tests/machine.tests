@@ -11,3 +11,20 @@ pub fn machine() -> Model {
 pub fn day(number: Int) -> Moment { Moment.epoch() + number * 24h }
 
 pub fn saw(state: Str, at: Moment) -> Observation { Observation { at, seen: :certainly(state) } }
+
+pub fn throughout(states: List<Text>, start: Moment, end: Moment) -> Observation {
+  Observation { at: start, seen: :throughout(states, until: end) }
+}
+
+// The machine of the logbooks, which can recover and be repaired.
+pub fn repairable() -> Model {
+  Model(
+    ["working", "worn", "broken"],
+    [
+      Rate { from: "working", to: "worn", per: 72h },
+      Rate { from: "worn", to: "working", per: 48h },
+      Rate { from: "worn", to: "broken", times: 0.5, per: 24h },
+      Rate { from: "broken", to: "working", per: 24h },
+    ],
+  )
+}

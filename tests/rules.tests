@@ -1,10 +1,22 @@
-import histories { History, Posterior }
+import histories { History, Observation, Posterior }
+
+// The times that an observation counts toward the period.
+pub fn times_of(observation: Observation) -> List<Moment> {
+  match observation.seen {
+    :throughout(_, until) => [observation.at, until]
+    else => [observation.at]
+  }
+}
+
+fn states_during(history: History, start: Moment, end: Moment) -> List<Text> {
+  history.stays.filter(stay => stay.start < end and start < stay.end).map(stay => stay.state)
+}
 
 // Checks the spec's rules for a history, against what the posterior was made from.
 pub fn expect_sound(history: History, posterior: Posterior) {
   stays = history.stays
-  expect stays[0].start == posterior.observations.map(each => each.at).min()
-  expect stays[stays.size - 1].end == posterior.observations.map(each => each.at).max()
+  times = posterior.observations.flat_map(times_of)
+  expect stays[0].start == times.min() and stays[stays.size - 1].end == times.max()
   for index in 1..stays.size {
     (before, after) = (stays[index - 1], stays[index])
     expect before.start < after.start and before.end == after.start
@@ -13,6 +25,9 @@ pub fn expect_sound(history: History, posterior: Posterior) {
 
   for observation in posterior.observations {
     expect history.state_at(observation.at) is some(state) and observation.seen.allows(state)
+    if observation.seen is :throughout(names, until) {
+      expect states_during(history, observation.at, until).all(state => names.has(state))
+    }
   }
 
   var time = 0s, visits = 0

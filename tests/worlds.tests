@@ -7,7 +7,7 @@ pub const states: List<Text> = ["a", "b", "c"]
 
 type State = Int where 0 <= it <= 2
 type Tick = Int where 0 <= it <= 6
-type Strength = Int where 0 <= it <= 2
+pub type Strength = Int where 0 <= it <= 2
 
 pub type Glimpse = certainly(State) | anything_but(State) | likelihoods([Strength; 3]) | nothing
 

@@ -1,0 +1,107 @@
+// Small worlds with every kind of evidence, crowded into so few microseconds that stretches overlap
+// and dates tie. What's possible in them, and how likely, comes from listing every history.
+import histories { Observation, Posterior }
+import random { Rng }
+import ./odds { is_plausible, path_of }
+import ./rules { expect_sound, times_of }
+import ./worlds { Path, World, moment, states }
+
+const last_tick = 5
+
+data Logbook { jumps: [[worlds.Strength; 3]; 3], observations: List<Observation> }
+
+fn random_logbook(edit rng: Rng) -> Logbook {
+  var logbook = Logbook { jumps: [[0; 3]; 3], observations: [] }
+  for from in 0..3 {
+    for to in 0..3 { logbook.jumps[from][to] = rng.below(3) }
+  }
+
+  for _ in 0..=rng.below(10) { logbook.observations.push(random_observation(edit rng)) }
+  logbook
+}
+
+fn random_observation(edit rng: Rng) -> Observation {
+  tick = rng.below(last_tick + 1)
+  start = rng.below(last_tick)
+  until = moment(start + 1 + rng.below(last_tick - start))
+  most = states.filter(_ => rng.below(4) > 0)
+  likelihoods = states.map(state => (state, F64(rng.below(4))))
+  match rng.below(5) {
+    0 => Observation { at: moment(tick), seen: :one_of(most) }
+    1 => Observation { at: moment(tick), seen: :likelihoods(likelihoods) }
+    else => Observation { at: moment(start), seen: :throughout(most, until) }
+  }
+}
+
+// The same model and period, with nothing observed.
+fn Logbook.world(self) -> World {
+  ticks = @observations.flat_map(times_of).map(at => at.micros()).sorted()
+  World { jumps: @jumps, first: (ticks[0], :nothing), rest: [(ticks[ticks.size - 1], :nothing)] }
+}
+
+// How likely a path that starts at the tick `first` was to produce the whole of an observation.
+fn likelihood(path: Path, first: Int, observation: Observation) -> F64 {
+  at = observation.at.micros() - first
+  now = states[path.states[at]]
+  agrees = match observation.seen {
+    :likelihoods(pairs) => return pairs.sum(pair => if pair.0 == now { pair.1 } else { 0.0 })
+    :certainly(name) => now == name
+    :one_of(names) => names.has(now)
+    :nothing => true
+    :throughout(names, until) =>
+      path.states[at..until.micros() - first].all(state => names.has(states[state]))
+  }
+
+  if agrees { 1.0 } else { 0.0 }
+}
+
+type Verdict = explained(List<Path>) | impossible(Int)
+
+fn Logbook.verdict(self) -> Verdict {
+  world = @world()
+  first = world.start()
+  var paths = world.paths()
+  for (_, index) in List.filled_by(@observations.size, i => (@observations[i].at, i)).sorted() {
+    for edit path in paths { path.weight *= likelihood(path, first, @observations[index]) }
+    paths.retain(path => path.weight > 0.0)
+    if paths.is_empty() { return :impossible(index) }
+  }
+
+  :explained(paths)
+}
+
+fn Logbook.expect_right(self, draws: Int, edit rng: Rng) {
+  model = @world().model()
+  match @verdict() {
+    :impossible(index) => expect Posterior(model, @observations) fails :impossible(index)
+    :explained(paths) => {
+      posterior = Posterior(model, @observations)
+      expect_sound(posterior.draw(edit rng), posterior)
+      var counts = Map<List<Int>, Int>()
+      for _ in 0..draws { counts.increment(path_of(posterior.draw(edit rng), 1us)) }
+
+      sum = paths.sum(path => path.weight)
+      for path in paths {
+        expect is_plausible(counts.swap_remove(path.states) else 0, F64(draws) * path.weight / sum)
+      }
+
+      expect counts.is_empty()  // Nothing was drawn that isn't an explanation.
+    }
+  }
+}
+
+test "any small logbook is refused or drawn from just as listing every history says" (seed: Int) {
+  var rng = random.new(seed)
+  random_logbook(edit rng).expect_right(500, edit rng)
+}
+
+test "possible and impossible logbooks are both common, and each gets the right verdict" {
+  var rng = random.new(1), possible = 0
+  for _ in 0..500 {
+    logbook = random_logbook(edit rng)
+    logbook.expect_right(5, edit rng)
+    if logbook.verdict() is :explained(_) { possible += 1 }
+  }
+
+  expect 125 <= possible <= 375
+}
