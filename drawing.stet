@@ -1,5 +1,5 @@
-// Draws a history in two passes. The first samples the state at each waypoint, from the last back
-// to the first, and the second fills in the jumps between them.
+// Draws a history in two passes. The first samples the situation at each waypoint, from the last
+// back to the first, and the second fills in the jumps between them.
 import random { Rng }
 import ./engine/span
 import ./engine/weight
@@ -8,8 +8,8 @@ import ./history { History }
 import ./model { Model }
 import ./stage { Stage }
 
-// The state at a waypoint, and whether there were any jumps since the one before.
-data Drawn { state: Int, has_moved: Bool }
+// The situation at a waypoint, and whether there were any jumps since the one before.
+data Drawn { situation: Int, has_moved: Bool }
 
 pub fn draw(edit rng: Rng, model: Model, waypoints: [Waypoint]) -> History {
   proved require filter.is_chain(waypoints, model)
@@ -22,20 +22,21 @@ pub fn draw(edit rng: Rng, model: Model, waypoints: [Waypoint]) -> History {
   }
 
   drawn = sample_backward(edit rng, model, waypoints)
-  var history = History.starting(model.states, model.states[drawn[0].state], waypoints[0].at)
+  first = waypoints[0].stage.situations[drawn[0].situation]
+  var history = History.starting(model.states, model.states[first.state], waypoints[0].at)
   for index in 1..waypoints.size {
     invariant history.start() == waypoints[0].at and history.end() == waypoints[index - 1].at
     invariant history.states == model.states
     invariant history.follows(model.rates)
-      and history.last_state() == model.states[drawn[index - 1].state]
+      and history.last_state() == model.states[drawn[index - 1].situation]
     invariant every i in 0..index {
-      history.state_at(waypoints[i].at) == model.states[drawn[i].state]
+      history.state_at(waypoints[i].at) == model.states[drawn[i].situation]
     }
 
     :waited(level) = waypoints[index].step else continue
     during = waypoints[index].stage
     if drawn[index].has_moved {
-      (from, to) = (drawn[index - 1].state, drawn[index].state)
+      (from, to) = (drawn[index - 1].situation, drawn[index].situation)
       fill_jumps(edit history, edit rng, model, during, level, from, to)
     } else {
       history.stay_for(during.spans[level].length)
@@ -48,19 +49,19 @@ pub fn draw(edit rng: Rng, model: Model, waypoints: [Waypoint]) -> History {
 fn sample_backward(edit rng: Rng, model: Model, waypoints: [Waypoint]) -> List<Drawn> {
   proved require filter.is_chain(waypoints, model)
   claim result.size == waypoints.size
-  claim every i in 0..result.size { waypoints[i].may_be_in(result[i].state) }
+  claim every i in 0..result.size { waypoints[i].may_be_in(result[i].situation) }
   claim every i in 1..result.size {
     result[i].can_follow(result[i - 1], waypoints[i].step, model)
   }
 
   final = waypoints[waypoints.size - 1].belief
   sum = weight.total(final.size, each => final[each])
-  var state = weight.pick(edit rng, final.size, sum, each => final[each])
-  var drawn = List.filled(waypoints.size, Drawn { state, has_moved: false })
+  var situation = weight.pick(edit rng, final.size, sum, each => final[each])
+  var drawn = List.filled(waypoints.size, Drawn { situation, has_moved: false })
   for index in reverse 1..waypoints.size {
-    invariant drawn.size == waypoints.size and drawn[index - 1].state == state
+    invariant drawn.size == waypoints.size and drawn[index - 1].situation == situation
     invariant every i in 0..index { not drawn[i].has_moved }
-    invariant every i in index - 1..drawn.size { waypoints[i].may_be_in(drawn[i].state) }
+    invariant every i in index - 1..drawn.size { waypoints[i].may_be_in(drawn[i].situation) }
     invariant every i in index..drawn.size {
       drawn[i].can_follow(drawn[i - 1], waypoints[i].step, model)
     }
@@ -68,13 +69,16 @@ fn sample_backward(edit rng: Rng, model: Model, waypoints: [Waypoint]) -> List<D
     if waypoints[index].step is :waited(level) {
       (before, after) = (waypoints[index - 1].belief[..], waypoints[index].belief[..])
       wait = waypoints[index].stage.spans[level]
-      if wait.draw_arrival(edit rng, before, after, state) is :moved_from(from) {
+      if wait.draw_arrival(edit rng, before, after, situation) is :moved_from(from) {
         drawn[index].has_moved = true
-        state = from
+        situation = from
       }
+    } else if waypoints[index].step is :turned {
+      situation =
+        waypoints[index].stage.origins[situation] else panic("it's possible, so it has an origin")
     }
 
-    drawn[index - 1].state = state
+    drawn[index - 1].situation = situation
   }
 
   drawn
@@ -102,7 +106,7 @@ fn fill_jumps(
   decreases level
 
   if level == 0 {
-    history.jump_to(model.states[to])
+    history.jump_to(model.states[during.situations[to].state])
     return
   }
 
@@ -124,8 +128,8 @@ fn fill_jumps(
 }
 
 spec fn Drawn.can_follow(self, before: Drawn, step: Step, model: Model) -> Bool {
-  if not @has_moved { return @state == before.state }
+  if not @has_moved { return @situation == before.situation }
   step is :waited(level)
     and model.spans.get(level) is some(wait)
-    and wait.can_move(before.state, @state)
+    and wait.can_move(before.situation, @situation)
 }

@@ -13,7 +13,8 @@ import ./timeline { Timeline }
 // What happened since the previous waypoint. A wait lasts for the stage's span at that level.
 pub type Step = started | waited(Int) | observed | turned
 
-// The belief has a weight for each state, which only takes account of the steps so far.
+// The belief has a weight for each of the stage's situations, which only takes account of the steps
+// so far.
 pub data Waypoint { at: Moment, step: Step, stage: Frozen<Stage>, belief: List<Weight> }
 
 // Returns a waypoint for each observation, each leg, and each of the spans that make up the gaps.
@@ -34,19 +35,19 @@ pub fn forward(model: Model, observations: [Observation]) -> List<Waypoint> fail
       and are_explicable_before(model, observations, index)
   }
 
-  order = observations.sorted_indexes((a, b) => a.at < b.at)
+  order = observations.sorted_indexes((a, b) => a.date() < b.date())
   legs = leg.split(observations, model.states)
   var ladders = Ladders(legs[legs.size - 1].end - legs[0].start)
   var waypoints: List<Waypoint> = [started(model, legs[0])], done = 0
   for number, next in legs {
     if number > 0 {
-      waypoints.push(turned(latest(waypoints), model, next, edit ladders))
+      waypoints.push(turned(latest(waypoints), next, model, observations, edit ladders))
     }
 
-    while done < order.size and observations[order[done]].at <= next.end {
+    while done < order.size and observations[order[done]].date() <= next.end {
       index = order[done]
-      wait_until(edit waypoints, model, observations[index].at)
-      weighed = observed(latest(waypoints), model, observations[index]) else fail :impossible(index)
+      wait_until(edit waypoints, model, observations[index].date())
+      weighed = observed(latest(waypoints), model, observations, index) else fail :impossible(index)
       waypoints.push(weighed)
       done += 1
     }
@@ -59,12 +60,25 @@ pub fn forward(model: Model, observations: [Observation]) -> List<Waypoint> fail
 
 fn started(model: Model, first: Leg) -> Waypoint {
   belief = model.states.map(_ => Weight.of(1.0))
-  Waypoint { at: first.start, step: :started, stage: Frozen.of(Stage.plain(model, first)), belief }
+  Waypoint { at: first.start, step: :started, stage: Frozen.of(Stage.first(model, first)), belief }
 }
 
 // Moves on to the next leg.
-fn turned(before: Waypoint, model: Model, next: Leg, edit ladders: Ladders) -> Waypoint {
-  Waypoint { ..before, step: :turned, stage: Frozen.of(Stage(model, next, edit ladders)) }
+fn turned(
+  before: Waypoint,
+  next: Leg,
+  model: Model,
+  observations: [Observation],
+  edit ladders: Ladders,
+) -> Waypoint {
+  following = before.stage.next(before.belief, next, model, observations, edit ladders)
+  belief = following.origins.map(origin => if origin is some(from) {
+    before.belief[from]
+  } else {
+    Weight.zero
+  })
+
+  Waypoint { at: before.at, step: :turned, stage: Frozen.of(following), belief }
 }
 
 fn latest(waypoints: [Waypoint]) -> read Waypoint {
@@ -91,7 +105,7 @@ fn wait_until(edit waypoints: List<Waypoint>, model: Model, end: Moment) {
 }
 
 fn waited(before: Waypoint, model: Model, level: Int) -> Waypoint {
-  require 0 <= level <= span.longest_level, before.belief.size == model.states.size
+  require 0 <= level <= span.longest_level
   claim result.at == before.at + model.spans[level].length and result.step == :waited(level)
   claim result.belief.size == model.states.size
     and result.is_reached_from(before, model.spans[level])
@@ -105,9 +119,9 @@ fn waited(before: Waypoint, model: Model, level: Int) -> Waypoint {
   Waypoint { at: before.at + wait.length, step: :waited(level), stage: before.stage, belief }
 }
 
-// Returns none if the observation rules out every state that was possible.
-fn observed(before: Waypoint, model: Model, observation: Observation) -> Waypoint? {
-  require before.belief.size == model.states.size
+// Returns none if the observation rules out every situation that was possible.
+fn observed(before: Waypoint, model: Model, observations: [Observation], index: Int) -> Waypoint? {
+  require 0 <= index < observations.size
   claim if result is some(after) {
     after.at == before.at
       and after.step == :observed
@@ -117,14 +131,18 @@ fn observed(before: Waypoint, model: Model, observation: Observation) -> Waypoin
 
   claim every state in 0..model.states.size {
     (result is some(after) and after.may_be_in(state))
-      == (before.may_be_in(state) and observation.seen.allows(model.states[state]))
+      == (before.may_be_in(state) and observations[index].seen.allows(model.states[state]))
   }
 
-  weights = List.filled_by(model.states.size, state => {
-    before.belief[state].times(observation.seen.likelihood(model.states[state]))
+  weights = List.filled_by(before.belief.size, position => {
+    situation = before.stage.situations[position]
+    if not before.belief[position].is_possible() or situation.owed.has(index) { return Weight.zero }
+    before.belief[position].times(
+      observations[index].seen.likelihood(model.states[situation.state])
+    )
   })
 
-  sum = weight.total(weights.size, state => weights[state])
+  sum = weight.total(weights.size, position => weights[position])
   if not sum.is_possible() { return none }
 
   // Without rescaling, the logarithms would grow with each observation, and lose their precision.

@@ -7,6 +7,8 @@ pub data Leg {
   end: Moment,
   // For each state, whether every "throughout" lets the system jump into it.
   may_enter: List<Bool>,
+  // The positions of the observations that start with this leg, and call for something to happen.
+  debts: List<Int>,
 }
 
 pub fn Leg.length(self) -> Duration { @end - @start }
@@ -20,12 +22,15 @@ pub fn split(observations: [Observation], states: [Text]) -> List<Leg> {
   stretches = stretches_by_start(observations)
   var legs = List<Leg>(), barred_until = states.map(_ => start), begun = 0
   for end in ends_of_legs(observations) {
+    var debts = List<Int>()
     while begun < stretches.size and observations[stretches[begun]].start() < end {
-      bar(edit barred_until, observations[stretches[begun]], states)
+      index = stretches[begun]
+      bar(edit barred_until, observations[index], states)
+      if observations[index].is_debt() { debts.push(index) }
       begun += 1
     }
 
-    legs.push(Leg { start, end, may_enter: barred_until.map(until => until <= end) })
+    legs.push(Leg { start, end, may_enter: barred_until.map(until => until <= end), debts })
     start = end
   }
 

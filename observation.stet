@@ -14,6 +14,8 @@ pub type Evidence =
   | nothing
   // It was in these states for the whole stretch, which includes its start but not its end.
   | throughout(states: List<Text>, until: Moment)
+  // It was in one of these states for at least one moment of such a stretch.
+  | at_some_time(states: List<Text>, until: Moment)
 
 const farthest_from_epoch = (1 << 59) * 1us
 
@@ -49,11 +51,24 @@ pub fn Observation.start(self) -> Moment { @at }
 
 // The latest time that it gives.
 pub fn Observation.end(self) -> Moment {
-  if @seen is :throughout(_, until) { until } else { @at }
+  if @seen is :throughout(_, until) | :at_some_time(_, until) { until } else { @at }
+}
+
+// When it's weighed, which decides which impossible observation is the first.
+internal fn Observation.date(self) -> Moment {
+  if @seen is :at_some_time(_, until) { until } else { @at }
 }
 
 // Whether it's about more than one moment.
-internal fn Observation.is_stretch(self) -> Bool { @seen is :throughout(_, _) }
+internal fn Observation.is_stretch(self) -> Bool { @seen is :throughout(_, _) or @is_debt() }
+
+// Whether it calls for something to happen by its date. That's owed from its start until it does.
+internal fn Observation.is_debt(self) -> Bool { @seen is :at_some_time(_, _) }
+
+// Whether its debt is settled by starting in a state, or by jumping into it, at some moment.
+internal fn Observation.is_settled_by(self, state: Str, at: Moment) -> Bool {
+  @seen is :at_some_time(names, until) and at < until and names.has(state)
+}
 
 // Whether the system may have been in this state at the observation's `at`.
 pub fn Evidence.allows(self, state: Str) -> Bool {
@@ -62,14 +77,14 @@ pub fn Evidence.allows(self, state: Str) -> Bool {
     :certainly(name) => state == name
     :one_of(names) | :throughout(names, _) => names.has(state)
     :likelihoods(pairs) => any pair in pairs { pair.0 == state and pair.1 > 0.0 }
-    :nothing => true
+    :nothing | :at_some_time(_, _) => true
   }
 
   match self {
     :certainly(name) => name == state
     :one_of(names) | :throughout(names, _) => names.any(name => name == state)
     :likelihoods(pairs) => pairs.any(((name, likelihood)) => name == state and likelihood > 0.0)
-    :nothing => true
+    :nothing | :at_some_time(_, _) => true
   }
 }
 
@@ -101,7 +116,7 @@ internal fn check(observations: [Observation], states: [Text]) fails EvidenceErr
       :one_of(names) => for name in names { check_name(index, name, states) }
       :likelihoods(pairs) => check_likelihoods(index, pairs, states)
       :nothing => {}
-      :throughout(names, until) => {
+      :throughout(names, until) | :at_some_time(names, until) => {
         for name in names { check_name(index, name, states) }
         if until <= observation.at { fail :ends_too_soon(index) }
       }
@@ -138,7 +153,9 @@ pub spec fn are_well_formed(observations: [Observation], states: [Text]) -> Bool
           and every i in 0..j { pairs[i].0 != pair.0 }
       }
       :nothing => true
-      :throughout(names, until) => observation.at < until < until + 1us
+      :throughout(names, until) | :at_some_time(names, until) => observation.at
+          < until
+          < until + 1us
         and every name in names { states.has(name) }
     }
   }
@@ -161,7 +178,7 @@ pub spec fn EvidenceError.is_true_of(self, observations: [Observation], states: 
       and each.seen is :likelihoods(pairs)
       and any pair in pairs { pair.0 == name and (not pair.1.is_finite() or pair.1 < 0.0) }
     :ends_too_soon(index) => observations.get(index) is some(each)
-      and each.seen is :throughout(_, until)
+      and each.seen is :throughout(_, until) | :at_some_time(_, until)
       and until <= each.at
     // This depends on the rates, so `Posterior.new` has a separate claim for it.
     :impossible(_) => true
@@ -171,7 +188,7 @@ pub spec fn EvidenceError.is_true_of(self, observations: [Observation], states: 
 spec fn Evidence.names(self, state: Str) -> Bool {
   match self {
     :certainly(name) => name == state
-    :one_of(names) | :throughout(names, _) => names.has(state)
+    :one_of(names) | :throughout(names, _) | :at_some_time(names, _) => names.has(state)
     :likelihoods(pairs) => any pair in pairs { pair.0 == state }
     :nothing => false
   }

@@ -43,20 +43,24 @@ test "a state has at most one likelihood, which is a real number of 0 or more" {
   expect check_second(:likelihoods([("on", likelihood)])) fails :invalid_likelihood(1, "on")
 }
 
+fn any_stretch(names: List<Text>, until: Moment) -> Evidence {
+  each(:throughout(names, until), :at_some_time(names, until))
+}
+
 test "a stretch has to name the model's states, and end after it starts" {
   epoch = Moment.epoch()
-  expect check_second(:throughout(["on", "of"], epoch + 1s)) fails :unknown_state(1, "of")
-  expect check_second(:throughout(["on"], epoch - each(0s, 1us, 24h))) fails :ends_too_soon(1)
-  check_second(:throughout([], epoch + 1us))
+  expect check_second(any_stretch(["on", "of"], epoch + 1s)) fails :unknown_state(1, "of")
+  expect check_second(any_stretch(["on"], epoch - each(0s, 1us, 24h))) fails :ends_too_soon(1)
+  check_second(any_stretch([], epoch + 1us))
 }
 
 test "a stretch can reach any Moment but the first and the last" {
   (first, last) = (Moment.epoch() - farthest_from_epoch, Moment.epoch() + farthest_from_epoch)
   (at, until) = each((first, last - 1us), (first + 1us, last), (last, last), (first + 1us, first))
-  expect check([Observation { at, seen: :throughout(["on"], until) }], states) fails :date_too_far(
+  expect check([Observation { at, seen: any_stretch(["on"], until) }], states) fails :date_too_far(
     0
   )
-  check([Observation { at: first + 1us, seen: :throughout(["on"], last - 1us) }], states)
+  check([Observation { at: first + 1us, seen: any_stretch(["on"], last - 1us) }], states)
 }
 
 test "a refusal's message says which observation is at fault" {

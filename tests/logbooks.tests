@@ -25,11 +25,13 @@ fn random_observation(edit rng: Rng) -> Observation {
   start = rng.below(last_tick)
   until = moment(start + 1 + rng.below(last_tick - start))
   most = states.filter(_ => rng.below(4) > 0)
+  few = if rng.below(4) == 0 { most } else { [states[rng.below(3)]] }
   likelihoods = states.map(state => (state, F64(rng.below(4))))
-  match rng.below(5) {
+  match rng.below(7) {
     0 => Observation { at: moment(tick), seen: :one_of(most) }
     1 => Observation { at: moment(tick), seen: :likelihoods(likelihoods) }
-    else => Observation { at: moment(start), seen: :throughout(most, until) }
+    2 | 3 => Observation { at: moment(start), seen: :throughout(most, until) }
+    else => Observation { at: moment(start), seen: :at_some_time(few, until) }
   }
 }
 
@@ -50,9 +52,15 @@ fn likelihood(path: Path, first: Int, observation: Observation) -> F64 {
     :nothing => true
     :throughout(names, until) =>
       path.states[at..until.micros() - first].all(state => names.has(states[state]))
+    :at_some_time(names, until) =>
+      path.states[at..until.micros() - first].any(state => names.has(states[state]))
   }
 
   if agrees { 1.0 } else { 0.0 }
+}
+
+fn date(observation: Observation) -> Moment {
+  if observation.seen is :at_some_time(_, until) { until } else { observation.at }
 }
 
 type Verdict = explained(List<Path>) | impossible(Int)
@@ -61,7 +69,7 @@ fn Logbook.verdict(self) -> Verdict {
   world = @world()
   first = world.start()
   var paths = world.paths()
-  for (_, index) in List.filled_by(@observations.size, i => (@observations[i].at, i)).sorted() {
+  for (_, index) in List.filled_by(@observations.size, i => (date(@observations[i]), i)).sorted() {
     for edit path in paths { path.weight *= likelihood(path, first, @observations[index]) }
     paths.retain(path => path.weight > 0.0)
     if paths.is_empty() { return :impossible(index) }

@@ -16,6 +16,10 @@ pub fn throughout(states: List<Text>, start: Moment, end: Moment) -> Observation
   Observation { at: start, seen: :throughout(states, until: end) }
 }
 
+pub fn at_some_time(states: List<Text>, start: Moment, end: Moment) -> Observation {
+  Observation { at: start, seen: :at_some_time(states, until: end) }
+}
+
 // The machine of the logbooks, which can recover and be repaired.
 pub fn repairable() -> Model {
   Model(

@@ -3,7 +3,7 @@ import histories { History, Observation, Posterior }
 // The times that an observation counts toward the period.
 pub fn times_of(observation: Observation) -> List<Moment> {
   match observation.seen {
-    :throughout(_, until) => [observation.at, until]
+    :throughout(_, until) | :at_some_time(_, until) => [observation.at, until]
     else => [observation.at]
   }
 }
@@ -27,6 +27,8 @@ pub fn expect_sound(history: History, posterior: Posterior) {
     expect history.state_at(observation.at) is some(state) and observation.seen.allows(state)
     if observation.seen is :throughout(names, until) {
       expect states_during(history, observation.at, until).all(state => names.has(state))
+    } else if observation.seen is :at_some_time(names, until) {
+      expect states_during(history, observation.at, until).any(state => names.has(state))
     }
   }
 

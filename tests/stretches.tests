@@ -1,7 +1,33 @@
 // Logbooks whose answers are known, over days and years.
-import histories { Posterior, Sample }
-import ./machine { day, repairable, saw, throughout }
+import histories { History, Observation, Posterior, Sample }
+import ./machine { at_some_time, day, repairable, saw, throughout }
 import ./rules { expect_sound }
+
+// Draws enough histories to check a share or a mean, and checks each against the rules.
+fn many_of(posterior: Posterior) -> List<History> {
+  drawn = Sample(posterior, 4_000, 1).histories
+  for history in drawn { expect_sound(history, posterior) }
+  drawn
+}
+
+// The answers are rounded to one decimal place, and a mean may be off by four standard errors.
+fn expect_near(values: [F64], answer: F64) {
+  count = F64(values.size)
+  mean = values.sum() / count
+  variance = values.sum(value => (value - mean).powi(2)) / count
+  expect (mean - answer).abs() < 0.05 + 4.0 * (variance / count).sqrt()
+}
+
+fn expect_hours(drawn: [History], state: Str, hours: F64) {
+  expect_near(drawn.map(history => history.time_in(state).float_seconds() / 3600.0), hours)
+}
+
+fn expect_percent(drawn: [History], state: Str, at: Moment, percent: F64) {
+  expect_near(
+    drawn.map(history => if history.state_at(at) == state { 100.0 } else { 0.0 }),
+    percent,
+  )
+}
 
 test "a throughout rules a state out inside its stretch, but not at its end" {
   ran = throughout(["working"], day(0), day(4))
@@ -14,8 +40,9 @@ test "a throughout rules a state out inside its stretch, but not at its end" {
   }
 }
 
-test "a throughout with no states is impossible" {
-  expect Posterior(repairable(), [throughout([], day(0), day(1))]) fails :impossible(0)
+test "a stretch with no states is impossible" {
+  nowhere = each(throughout([], day(0), day(1)), at_some_time([], day(0), day(1)))
+  expect Posterior(repairable(), [nowhere]) fails :impossible(0)
 }
 
 test "a throughout can last from the first date that's allowed to the last" {
@@ -24,4 +51,58 @@ test "a throughout can last from the first date that's allowed to the last" {
   history = Sample(posterior, 1, 1).histories[0]
   expect_sound(history, posterior)
   expect history.time_in("worn") == 2 * far
+}
+
+test "a machine that was broken at some time in a day may have been so already, or still be" {
+  logbook = [
+    saw("working", day(0)),
+    saw("working", day(4)),
+    at_some_time(["broken"], day(1), day(2)),
+  ]
+  drawn = many_of(Posterior(repairable(), logbook))
+  expect_percent(drawn, "broken", day(1), 28.1)
+  expect_percent(drawn, "broken", day(2), 55.9)
+  expect_hours(drawn, "broken", 23.3)
+}
+
+fn three_visits() -> List<Observation> {
+  [
+    saw("working", day(0)),
+    at_some_time(["broken"], day(0), day(2)),
+    at_some_time(["worn"], day(1), day(3)),
+    at_some_time(["working"], day(1), day(2)),
+  ]
+}
+
+test "three visits can be owed at once" {
+  drawn = many_of(Posterior(repairable(), three_visits()))
+  expect drawn[0].end() == day(3)
+  expect_hours(drawn, "working", 41.8)
+  expect_hours(drawn, "worn", 15.6)
+  expect_hours(drawn, "broken", 14.6)
+}
+
+fn no_time_to_break() -> List<Observation> {
+  [
+    at_some_time(["broken"], day(1), day(3)),
+    throughout(["working", "worn"], day(2), day(5)),
+    throughout(["working"], day(0), day(2)),
+  ]
+}
+
+test "a throughout is dated at its start, and an at-some-time at its end" {
+  expect Posterior(repairable(), no_time_to_break()) fails :impossible(0)
+  expect Posterior(repairable(), no_time_to_break() + [saw("worn", day(1))]) fails :impossible(3)
+}
+
+test "a malformed stretch is reported before impossible evidence" {
+  backward = each(throughout(["working"], day(2), day(2)), at_some_time(["worn"], day(3), day(1)))
+  expect Posterior(repairable(), no_time_to_break() + [backward]) fails :ends_too_soon(3)
+}
+
+test "a year with a chance of 10^-107 is drawn like any other" {
+  logbook = [saw("working", day(0)), throughout(["working", "worn"], day(0), day(365))]
+    + List.filled_by(365, number => at_some_time(["worn"], day(number), day(number + 1)))
+  posterior = Posterior(repairable(), logbook)
+  for history in Sample(posterior, 3, 1).histories { expect_sound(history, posterior) }
 }
