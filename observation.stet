@@ -16,6 +16,8 @@ pub type Evidence =
   | throughout(states: List<Text>, until: Moment)
   // It was in one of these states for at least one moment of such a stretch.
   | at_some_time(states: List<Text>, until: Moment)
+  // It jumped into this state, from another, at exactly that moment.
+  | entered(Text)
 
 const farthest_from_epoch = (1 << 59) * 1us
 
@@ -46,8 +48,10 @@ EvidenceError is Shown {
   }
 }
 
-// The earliest time that it gives.
-pub fn Observation.start(self) -> Moment { @at }
+// The earliest time that it gives. An entry also counts the microsecond that its jump is from.
+pub fn Observation.start(self) -> Moment {
+  if @seen is :entered(_) { @at - 1us } else { @at }
+}
 
 // The latest time that it gives.
 pub fn Observation.end(self) -> Moment {
@@ -59,29 +63,34 @@ internal fn Observation.date(self) -> Moment {
   if @seen is :at_some_time(_, until) { until } else { @at }
 }
 
-// Whether it's about more than one moment.
+// Whether it's about more than one moment, as an entry is too.
 internal fn Observation.is_stretch(self) -> Bool { @seen is :throughout(_, _) or @is_debt() }
 
 // Whether it calls for something to happen by its date. That's owed from its start until it does.
-internal fn Observation.is_debt(self) -> Bool { @seen is :at_some_time(_, _) }
+internal fn Observation.is_debt(self) -> Bool { @seen is :at_some_time(_, _) | :entered(_) }
 
 // Whether its debt is settled by starting in a state, or by jumping into it, at some moment.
 internal fn Observation.is_settled_by(self, state: Str, at: Moment) -> Bool {
-  @seen is :at_some_time(names, until) and at < until and names.has(state)
+  match @seen {
+    :at_some_time(names, until) => at < until and names.has(state)
+    // Any jump will do, as the state is weighed afterward. So entries at one moment share a fate.
+    :entered(_) => at == @at
+    else => false
+  }
 }
 
 // Whether the system may have been in this state at the observation's `at`.
 pub fn Evidence.allows(self, state: Str) -> Bool {
   // The other claims are in terms of this function, so it has one of its own.
   claim result == match self {
-    :certainly(name) => state == name
+    :certainly(name) | :entered(name) => state == name
     :one_of(names) | :throughout(names, _) => names.has(state)
     :likelihoods(pairs) => any pair in pairs { pair.0 == state and pair.1 > 0.0 }
     :nothing | :at_some_time(_, _) => true
   }
 
   match self {
-    :certainly(name) => name == state
+    :certainly(name) | :entered(name) => name == state
     :one_of(names) | :throughout(names, _) => names.any(name => name == state)
     :likelihoods(pairs) => pairs.any(((name, likelihood)) => name == state and likelihood > 0.0)
     :nothing | :at_some_time(_, _) => true
@@ -112,7 +121,7 @@ internal fn check(observations: [Observation], states: [Text]) fails EvidenceErr
     }
 
     match observation.seen {
-      :certainly(name) => check_name(index, name, states)
+      :certainly(name) | :entered(name) => check_name(index, name, states)
       :one_of(names) => for name in names { check_name(index, name, states) }
       :likelihoods(pairs) => check_likelihoods(index, pairs, states)
       :nothing => {}
@@ -145,6 +154,7 @@ pub spec fn are_well_formed(observations: [Observation], states: [Text]) -> Bool
     // It isn't at the first Moment or the last.
     observation.at - 1us < observation.at < observation.at + 1us and match observation.seen {
       :certainly(name) => states.has(name)
+      :entered(name) => states.has(name) and observation.at - 2us < observation.at - 1us
       :one_of(names) => every name in names { states.has(name) }
       :likelihoods(pairs) => every j, pair in pairs {
         states.has(pair.0)
@@ -187,7 +197,7 @@ pub spec fn EvidenceError.is_true_of(self, observations: [Observation], states: 
 
 spec fn Evidence.names(self, state: Str) -> Bool {
   match self {
-    :certainly(name) => name == state
+    :certainly(name) | :entered(name) => name == state
     :one_of(names) | :throughout(names, _) | :at_some_time(names, _) => names.has(state)
     :likelihoods(pairs) => any pair in pairs { pair.0 == state }
     :nothing => false

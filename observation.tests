@@ -13,6 +13,9 @@ test "each kind of evidence allows the states that it should" {
   expect allowed_by(:one_of(["lost", "on"])) == ["on", "lost"]
   expect allowed_by(:likelihoods([("on", 0.0), ("off", 5e-324)])) == ["off"]
   expect allowed_by(:nothing) == states
+  expect allowed_by(:throughout(["lost", "on"], Moment.epoch())) == ["on", "lost"]
+  expect allowed_by(:at_some_time(["on"], Moment.epoch())) == states
+  expect allowed_by(:entered("off")) == ["off"]
 }
 
 test "a state's likelihood is the one that was given, or else 1 or 0" {
@@ -33,6 +36,7 @@ test "an observation can be at any Moment but the first and the last" {
 
 test "evidence can only name the model's states" {
   expect check_second(:certainly("of")) fails :unknown_state(1, "of")
+  expect check_second(:entered("of")) fails :unknown_state(1, "of")
   expect check_second(:one_of(["on", "of"])) fails :unknown_state(1, "of")
   expect check_second(:likelihoods([("of", 0.0)])) fails :unknown_state(1, "of")
 }
@@ -61,6 +65,13 @@ test "a stretch can reach any Moment but the first and the last" {
     0
   )
   check([Observation { at: first + 1us, seen: any_stretch(["on"], last - 1us) }], states)
+}
+
+test "neither an entry nor the microsecond before it can be the first Moment or the last" {
+  (first, last) = (Moment.epoch() - farthest_from_epoch, Moment.epoch() + farthest_from_epoch)
+  entry = Observation { at: each(first, first + 1us, last), seen: :entered("on") }
+  expect check([entry], states) fails :date_too_far(0)
+  check([Observation { ..entry, at: each(first + 2us, last - 1us) }], states)
 }
 
 test "a refusal's message says which observation is at fault" {

@@ -27,10 +27,11 @@ fn random_observation(edit rng: Rng) -> Observation {
   most = states.filter(_ => rng.below(4) > 0)
   few = if rng.below(4) == 0 { most } else { [states[rng.below(3)]] }
   likelihoods = states.map(state => (state, F64(rng.below(4))))
-  match rng.below(7) {
+  match rng.below(8) {
     0 => Observation { at: moment(tick), seen: :one_of(most) }
     1 => Observation { at: moment(tick), seen: :likelihoods(likelihoods) }
     2 | 3 => Observation { at: moment(start), seen: :throughout(most, until) }
+    4 => Observation { at: until, seen: :entered(states[rng.below(3)]) }
     else => Observation { at: moment(start), seen: :at_some_time(few, until) }
   }
 }
@@ -50,6 +51,7 @@ fn likelihood(path: Path, first: Int, observation: Observation) -> F64 {
     :certainly(name) => now == name
     :one_of(names) => names.has(now)
     :nothing => true
+    :entered(name) => now == name and states[path.states[at - 1]] != name
     :throughout(names, until) =>
       path.states[at..until.micros() - first].all(state => names.has(states[state]))
     :at_some_time(names, until) =>

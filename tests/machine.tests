@@ -20,6 +20,8 @@ pub fn at_some_time(states: List<Text>, start: Moment, end: Moment) -> Observati
   Observation { at: start, seen: :at_some_time(states, until: end) }
 }
 
+pub fn entered(state: Str, at: Moment) -> Observation { Observation { at, seen: :entered(state) } }
+
 // The machine of the logbooks, which can recover and be repaired.
 pub fn repairable() -> Model {
   Model(

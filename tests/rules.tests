@@ -4,6 +4,7 @@ import histories { History, Observation, Posterior }
 pub fn times_of(observation: Observation) -> List<Moment> {
   match observation.seen {
     :throughout(_, until) | :at_some_time(_, until) => [observation.at, until]
+    :entered(_) => [observation.at - 1us, observation.at]
     else => [observation.at]
   }
 }
@@ -29,6 +30,8 @@ pub fn expect_sound(history: History, posterior: Posterior) {
       expect states_during(history, observation.at, until).all(state => names.has(state))
     } else if observation.seen is :at_some_time(names, until) {
       expect states_during(history, observation.at, until).any(state => names.has(state))
+    } else if observation.seen is :entered(name) {
+      expect stays[1..].any(stay => stay.start == observation.at and stay.state == name)
     }
   }
 

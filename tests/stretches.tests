@@ -1,6 +1,6 @@
 // Logbooks whose answers are known, over days and years.
-import histories { History, Observation, Posterior, Sample }
-import ./machine { at_some_time, day, repairable, saw, throughout }
+import histories { History, Model, Observation, Posterior, Rate, Sample, Stay }
+import ./machine { at_some_time, day, entered, repairable, saw, throughout }
 import ./rules { expect_sound }
 
 // Draws enough histories to check a share or a mean, and checks each against the rules.
@@ -95,9 +95,13 @@ test "a throughout is dated at its start, and an at-some-time at its end" {
   expect Posterior(repairable(), no_time_to_break() + [saw("worn", day(1))]) fails :impossible(3)
 }
 
-test "a malformed stretch is reported before impossible evidence" {
+test "a malformed stretch or entry is reported before impossible evidence" {
   backward = each(throughout(["working"], day(2), day(2)), at_some_time(["worn"], day(3), day(1)))
   expect Posterior(repairable(), no_time_to_break() + [backward]) fails :ends_too_soon(3)
+  expect Posterior(
+    repairable(),
+    no_time_to_break() + [entered("rusty", day(1))],
+  ) fails :unknown_state(3, "rusty")
 }
 
 test "a year with a chance of 10^-107 is drawn like any other" {
@@ -105,4 +109,55 @@ test "a year with a chance of 10^-107 is drawn like any other" {
     + List.filled_by(365, number => at_some_time(["worn"], day(number), day(number + 1)))
   posterior = Posterior(repairable(), logbook)
   for history in Sample(posterior, 3, 1).histories { expect_sound(history, posterior) }
+}
+
+test "a machine that ran for four days and then broke was worn just before" {
+  logbook = [
+    saw("working", day(0)),
+    throughout(["working", "worn"], day(0), day(4)),
+    entered("broken", day(4)),
+  ]
+  drawn = many_of(Posterior(repairable(), logbook))
+  for history in drawn {
+    expect history.start() == day(0) and history.visits_to("broken") == 1
+    expect history.stays.last() == Stay { state: "broken", start: day(4), end: day(4) }
+    expect history.state_at(day(4) - 1us) == "worn"
+  }
+
+  expect_hours(drawn, "worn", 31.1)
+  expect_percent(drawn, "worn", day(2), 25.2)
+}
+
+test "an entry favors the states that jump to it fastest, and an earlier start changes that" {
+  model = Model(
+    ["mild", "severe", "dead"],
+    [
+      Rate { from: "mild", to: "dead", per: 24h },
+      Rate { from: "severe", to: "dead", times: 3.0, per: 24h },
+    ],
+  )
+
+  sudden = many_of(Posterior(model, [entered("dead", day(1))]))
+  expect sudden[0].start() == day(1) - 1us and sudden[0].end() == day(1)
+  expect_percent(sudden, "severe", day(1) - 1us, 75.0)
+
+  slow =
+    many_of(Posterior(model, [entered("dead", day(1)), Observation { at: day(0), seen: :nothing }]))
+  expect slow[0].start() == day(0) and slow[0].end() == day(1)
+  expect_percent(slow, "severe", day(0), 28.9)
+}
+
+test "an entry can end a throughout, but only by a permitted jump" {
+  ran = throughout(["working"], day(0), day(4))
+  expect Posterior(repairable(), [ran, entered("worn", day(4))]) succeeds
+  expect Posterior(repairable(), [ran, entered("broken", day(4))]) fails :impossible(1)
+  expect Posterior(repairable(), [entered("broken", day(4)), ran]) fails :impossible(0)
+}
+
+test "an entry that's noted twice is one jump, and two states can't be entered at once" {
+  wore = entered("worn", day(1))
+  expect Sample(Posterior(repairable(), [wore, wore]), 1, 1).histories[0].stays.size == 2
+  expect Posterior(repairable(), [wore, entered("broken", day(1))]) fails :impossible(1)
+  expect Posterior(repairable(), [wore, entered("broken", day(1) + 1us)]) succeeds
+  expect Posterior(repairable(), [wore, entered("worn", day(1) + 1us)]) fails :impossible(1)
 }
