@@ -19,6 +19,9 @@ pub type Evidence =
   // It jumped into this state, from another, at exactly that moment.
   | entered(Text)
 
+// How many "at some time" stretches may include one moment. Each doubles the states to be weighed.
+const max_open_visits = 3
+
 const farthest_from_epoch = (1 << 59) * 1us
 
 // A number is a position in the list of observations, as the caller gave it.
@@ -29,6 +32,8 @@ pub type EvidenceError =
   | repeated_state(Int, Text)
   | invalid_likelihood(Int, Text)
   | ends_too_soon(Int)
+  // It's an "at some time" that starts while three others are open.
+  | too_many_open(Int)
   // Some history explains all the observations before this one in time, but none explains it too.
   | impossible(Int)
 
@@ -43,6 +48,8 @@ EvidenceError is Shown {
       :invalid_likelihood(index, state) =>
         "observations[{index}] needs a finite likelihood of 0 or more for \"{state}\""
       :ends_too_soon(index) => "observations[{index}] needs an end that's later than its start"
+      :too_many_open(index) =>
+        "observations[{index}] starts while three other \"at some time\" stretches are open"
       :impossible(index) => "observations[{index}] is the first that no history can explain"
     }
   }
@@ -131,7 +138,26 @@ internal fn check(observations: [Observation], states: [Text]) fails EvidenceErr
       }
     }
   }
+
+  if first_crowded(observations) is some(index) { fail :too_many_open(index) }
 }
+
+// The first "at some time" that starts while too many are open, by start and then by position.
+fn first_crowded(observations: [Observation]) -> Int? {
+  visits = observations.filter(each => each.seen is :at_some_time(_, _))
+  starts = visits.map(each => each.at).sorted()
+  ends = visits.map(each => each.end()).sorted()
+  var first: Int? = none
+  for index, each in observations {
+    if each.seen is not :at_some_time(_, _) { continue }
+    if first is some(earlier) and observations[earlier].at <= each.at { continue }
+    if count_up_to(starts, each.at) - count_up_to(ends, each.at) > max_open_visits { first = index }
+  }
+
+  first
+}
+
+fn count_up_to(sorted: [Moment], at: Moment) -> Int { sorted.partition_point(each => each <= at) }
 
 // Any farther date is clamped to this one, which would shorten the period or merge sightings.
 fn is_too_far(at: Moment) -> Bool { (at - Moment.epoch()).abs() == farthest_from_epoch }
@@ -148,27 +174,40 @@ fn check_likelihoods(index: Int, pairs: [(Text, F64)], states: [Text]) fails Evi
   }
 }
 
-// Whether there are some observations, and each makes sense for a model with these states.
+// Whether there are some observations, each makes sense for a model with these states, and not too
+// many overlap.
 pub spec fn are_well_formed(observations: [Observation], states: [Text]) -> Bool {
-  observations.size > 0 and every observation in observations {
-    // It isn't at the first Moment or the last.
-    observation.at - 1us < observation.at < observation.at + 1us and match observation.seen {
-      :certainly(name) => states.has(name)
-      :entered(name) => states.has(name) and observation.at - 2us < observation.at - 1us
-      :one_of(names) => every name in names { states.has(name) }
-      :likelihoods(pairs) => every j, pair in pairs {
-        states.has(pair.0)
-          and pair.1.is_finite()
-          and pair.1 >= 0.0
-          and every i in 0..j { pairs[i].0 != pair.0 }
-      }
-      :nothing => true
-      :throughout(names, until) | :at_some_time(names, until) => observation.at
-          < until
-          < until + 1us
-        and every name in names { states.has(name) }
+  observations.size > 0
+    and (every observation in observations { observation.is_well_formed(states) })
+    and every index in 0..observations.size { not is_crowded(observations, index) }
+}
+
+pub spec fn Observation.is_well_formed(self, states: [Text]) -> Bool {
+  // It isn't at the first Moment or the last.
+  @at - 1us < @at < @at + 1us and match @seen {
+    :certainly(name) => states.has(name)
+    :entered(name) => states.has(name) and @at - 2us < @at - 1us
+    :one_of(names) => every name in names { states.has(name) }
+    :likelihoods(pairs) => every j, pair in pairs {
+      states.has(pair.0)
+        and pair.1.is_finite()
+        and pair.1 >= 0.0
+        and every i in 0..j { pairs[i].0 != pair.0 }
     }
+    :nothing => true
+    :throughout(names, until) | :at_some_time(names, until) => @at < until < until + 1us
+      and every name in names { states.has(name) }
   }
+}
+
+// Whether the observation at a position is an "at some time" that starts while three others are
+// open, which makes four with itself.
+pub spec fn is_crowded(observations: [Observation], index: Int) -> Bool {
+  observations.get(index) is some(visit)
+    and visit.seen is :at_some_time(_, _)
+    and observations.count(each => {
+      each.seen is :at_some_time(_, until) and each.at <= visit.at < until
+    }) >= 4
 }
 
 // Whether the observation that a refusal names has the fault that it's blamed for.
@@ -190,6 +229,9 @@ pub spec fn EvidenceError.is_true_of(self, observations: [Observation], states: 
     :ends_too_soon(index) => observations.get(index) is some(each)
       and each.seen is :throughout(_, until) | :at_some_time(_, until)
       and until <= each.at
+    :too_many_open(index) => is_crowded(observations, index) and every other, each in observations {
+      if is_crowded(observations, other) { (observations[index].at, index) <= (each.at, other) }
+    }
     // This depends on the rates, so `Posterior.new` has a separate claim for it.
     :impossible(_) => true
   }

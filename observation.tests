@@ -74,6 +74,24 @@ test "neither an entry nor the microsecond before it can be the first Moment or 
   check([Observation { ..entry, at: each(first + 2us, last - 1us) }], states)
 }
 
+fn visits(stretches: [(Int, Int)]) -> List<Observation> {
+  stretches.map(((start, end)) => Observation {
+    at: Moment.from_seconds(start),
+    seen: :at_some_time(["on"], Moment.from_seconds(end)),
+  })
+}
+
+test "the first visit to start while three others are open is named, by start and then by position" {
+  expect check(visits([(5, 9), (3, 9), (0, 9), (1, 9), (2, 9)]), states) fails :too_many_open(1)
+  expect check(visits([(0, 9), (0, 9), (1, 2), (1, 2)]), states) fails :too_many_open(2)
+  expect check(visits([(0, 9), (0, 9), (0, 9), (0, 9)]), states) fails :too_many_open(0)
+  check(visits([(0, 9), (0, 9), (1, 2), (2, 3)]), states)
+}
+
+test "an observation's own fault is reported before an overlap" {
+  expect check(visits([(0, 9), (0, 9), (0, 9), (0, 9), (9, 0)]), states) fails :ends_too_soon(4)
+}
+
 test "a refusal's message says which observation is at fault" {
   (error, message) = each(
     (
@@ -91,6 +109,10 @@ test "a refusal's message says which observation is at fault" {
       `observations[2] needs a finite likelihood of 0 or more for "on"`,
     ),
     (:ends_too_soon(2), "observations[2] needs an end that's later than its start"),
+    (
+      :too_many_open(2),
+      `observations[2] starts while three other "at some time" stretches are open`,
+    ),
     (:impossible(2), "observations[2] is the first that no history can explain"),
   )
 

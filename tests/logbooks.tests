@@ -65,9 +65,20 @@ fn date(observation: Observation) -> Moment {
   if observation.seen is :at_some_time(_, until) { until } else { observation.at }
 }
 
-type Verdict = explained(List<Path>) | impossible(Int)
+type Verdict = explained(List<Path>) | too_many_open(Int) | impossible(Int)
+
+fn is_open(observation: Observation, at: Moment) -> Bool {
+  observation.seen is :at_some_time(_, until) and observation.at <= at < until
+}
 
 fn Logbook.verdict(self) -> Verdict {
+  for tick in 0..=last_tick {
+    at = moment(tick)
+    if @observations.count(each => is_open(each, at)) <= 3 { continue }
+    index = @observations.find_where(each => is_open(each, at) and each.at == at)
+    return :too_many_open(index else panic("there weren't too many a tick ago"))
+  }
+
   world = @world()
   first = world.start()
   var paths = world.paths()
@@ -84,6 +95,7 @@ fn Logbook.expect_right(self, draws: Int, edit rng: Rng) {
   model = @world().model()
   match @verdict() {
     :impossible(index) => expect Posterior(model, @observations) fails :impossible(index)
+    :too_many_open(index) => expect Posterior(model, @observations) fails :too_many_open(index)
     :explained(paths) => {
       posterior = Posterior(model, @observations)
       expect_sound(posterior.draw(edit rng), posterior)

@@ -82,6 +82,12 @@ test "three visits can be owed at once" {
   expect_hours(drawn, "broken", 14.6)
 }
 
+test "a fourth visit can only start once another has ended" {
+  early = three_visits() + [at_some_time(["worn"], day(1) + 12h, day(4))]
+  expect Posterior(repairable(), early) fails :too_many_open(4)
+  expect Posterior(repairable(), three_visits() + [at_some_time(["worn"], day(2), day(4))]) succeeds
+}
+
 fn no_time_to_break() -> List<Observation> {
   [
     at_some_time(["broken"], day(1), day(3)),
