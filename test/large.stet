@@ -6,6 +6,10 @@ fn main() {
   timed("50,000 observations, 10 histories", many_observations)
   timed("one history of a million jumps", many_jumps)
   timed("100,000 histories, with their ranges", many_histories)
+  timed("a year with a visit each day, 100 histories", unlikely_year)
+  timed("50,000 stretches and entries, 10 histories", long_logbook)
+  timed("100,000 notes of one stretch and one entry", repeated_notes)
+  timed("30 states with three visits open, 100 histories", open_visits)
 }
 
 fn timed<E>(title: Str, run: fn() fails E) {
@@ -22,6 +26,18 @@ fn saw(state: Str, after: Duration) -> Observation {
   Observation { at: Moment.epoch() + after, seen: :certainly(state) }
 }
 
+fn throughout(states: List<Text>, start: Duration, end: Duration) -> Observation {
+  Observation { at: Moment.epoch() + start, seen: :throughout(states, Moment.epoch() + end) }
+}
+
+fn visited(state: Str, start: Duration, end: Duration) -> Observation {
+  Observation { at: Moment.epoch() + start, seen: :at_some_time([state], Moment.epoch() + end) }
+}
+
+fn entered(state: Str, after: Duration) -> Observation {
+  Observation { at: Moment.epoch() + after, seen: :entered(state) }
+}
+
 fn switch(stay: Duration) -> Model {
   Model(
     ["on", "off"],
@@ -29,16 +45,20 @@ fn switch(stay: Duration) -> Model {
   )
 }
 
-// A queue has to grow from empty to full in a day, one arrival at a time.
-fn many_states() {
-  states = List.filled_by(200, length => "{length}")
+fn queue(lengths: Size) -> Model {
+  states = List.filled_by(lengths, length => "{length}")
   var rates = List<Rate>()
   for length in 1..states.size {
     rates.push(Rate { from: states[length - 1], to: states[length], per: 1h })
     rates.push(Rate { from: states[length], to: states[length - 1], per: 1h })
   }
 
-  sample = Sample(Posterior(Model(states, rates), [saw("0", 0s), saw("199", 24h)]), 100, 1)
+  Model(states, rates)
+}
+
+// A queue has to grow from empty to full in a day, one arrival at a time.
+fn many_states() {
+  sample = Sample(Posterior(queue(200), [saw("0", 0s), saw("199", 24h)]), 100, 1)
   insist(sample.ranges().all(each => each.visits.min >= 1), "a visit to every length")
 }
 
@@ -62,4 +82,61 @@ fn many_jumps() {
 fn many_histories() {
   sample = Sample(Posterior(switch(24h), [saw("on", 0s), saw("off", 96h)]), 100_000, 1)
   insist((sample.ranges_for("on").time.median - 48h).abs() < 30m, "an even share, by symmetry")
+}
+
+fn unlikely_year() {
+  start = Clock.monotonic()
+  model = Model(
+    ["working", "worn", "broken"],
+    [
+      Rate { from: "working", to: "worn", per: 72h },
+      Rate { from: "worn", to: "working", per: 48h },
+      Rate { from: "worn", to: "broken", per: 48h },
+      Rate { from: "broken", to: "working", per: 24h },
+    ],
+  )
+
+  logbook = [saw("working", 0s), throughout(["working", "worn"], 0s, 365 * 24h)]
+    + List.filled_by(365, day => visited("worn", day * 24h, (day + 1) * 24h))
+  sample = Sample(Posterior(model, logbook), 100, 1)
+  insist(Clock.monotonic() - start < 10s, "100 histories within 10 seconds")
+  for history in sample.histories {
+    insist(history.time_in("broken") == 0s, "no breakdown")
+    worn = history.stays.filter(stay => stay.state == "worn")
+    for day in 0..365 {
+      midnight = Moment.epoch() + day * 24h
+      insist(worn.any(stay => stay.start < midnight + 24h and midnight < stay.end), "daily wear")
+    }
+  }
+}
+
+// Every three hours the switch comes on, stays on for an hour, and is then off at some time.
+fn long_logbook() {
+  logbook = List.filled_by(50_000, note => {
+    start = note / 3 * 3h
+    match note % 3 {
+      0 => entered("on", start)
+      1 => throughout(["on"], start, start + 1h)
+      else => visited("off", start + 30m, start + 2h)
+    }
+  })
+
+  for history in Sample(Posterior(switch(5h), logbook), 10, 1).histories {
+    insist(history.visits_to("on") > 50_000 / 3, "a visit for each entry")
+  }
+}
+
+fn repeated_notes() {
+  logbook =
+    List.filled(50_000, throughout(["on"], 0s, 1h)) + List.filled(50_000, entered("off", 1h))
+  insist(Sample(Posterior(switch(5h), logbook), 1, 1).histories[0].stays.size == 2, "one jump")
+}
+
+fn open_visits() {
+  lengths = ["0", "12", "29"]
+  logbook = [saw("5", 0s)] + lengths.map(length => visited(length, 0s, 24h))
+  sample = Sample(Posterior(queue(30), logbook), 100, 1)
+  for length in lengths {
+    insist(sample.ranges_for(length).time.min > 0s, "each visit")
+  }
 }
