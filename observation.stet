@@ -1,4 +1,6 @@
 // What was seen of the system, and when.
+part proofs/observation
+
 import ./engine/weight { Weight }
 
 // For a stretch of time, `at` is its start.
@@ -144,20 +146,43 @@ internal fn check(observations: [Observation], states: [Text]) fails EvidenceErr
 
 // The first "at some time" that starts while too many are open, by start and then by position.
 fn first_crowded(observations: [Observation]) -> Int? {
+  proved require every each in observations { each.start() <= each.end() }
+  claim match result {
+    some(index) => is_first_crowded(observations, index)
+    none => every index in 0..observations.size { not is_crowded(observations, index) }
+  }
+
   visits = observations.filter(each => each.seen is :at_some_time(_, _))
   starts = visits.map(each => each.at).sorted()
   ends = visits.map(each => each.end()).sorted()
   var first: Int? = none
   for index, each in observations {
+    invariant if first is some(earlier) { earlier < index and is_crowded(observations, earlier) }
+    invariant every other in 0..index {
+      if is_crowded(observations, other) {
+        first is some(earlier)
+          and (observations[earlier].at, earlier) <= (observations[other].at, other)
+      }
+    }
+
     if each.seen is not :at_some_time(_, _) { continue }
     if first is some(earlier) and observations[earlier].at <= each.at { continue }
+    proof open_are_started_less_ended(observations, starts, ends, each.at)
     if count_up_to(starts, each.at) - count_up_to(ends, each.at) > max_open_visits { first = index }
   }
 
   first
 }
 
-fn count_up_to(sorted: [Moment], at: Moment) -> Int { sorted.partition_point(each => each <= at) }
+fn count_up_to(sorted: [Moment], at: Moment) -> Int {
+  proved require every j in 0..sorted.size {
+    every i in 0..j { sorted[i] <= sorted[j] }
+  }
+
+  claim result == sorted.count(each => each <= at)
+
+  sorted.partition_point(each => each <= at)
+}
 
 // Any farther date is clamped to this one, which would shorten the period or merge sightings.
 fn is_too_far(at: Moment) -> Bool { (at - Moment.epoch()).abs() == farthest_from_epoch }
@@ -205,9 +230,17 @@ pub spec fn Observation.is_well_formed(self, states: [Text]) -> Bool {
 pub spec fn is_crowded(observations: [Observation], index: Int) -> Bool {
   observations.get(index) is some(visit)
     and visit.seen is :at_some_time(_, _)
-    and observations.count(each => {
-      each.seen is :at_some_time(_, until) and each.at <= visit.at < until
-    }) >= 4
+    and visits_open(observations, visit.at) >= 4
+}
+
+pub spec fn visits_open(observations: [Observation], at: Moment) -> Int {
+  observations.count(each => each.seen is :at_some_time(_, until) and each.at <= at < until)
+}
+
+pub spec fn is_first_crowded(observations: [Observation], index: Int) -> Bool {
+  is_crowded(observations, index) and every other, each in observations {
+    if is_crowded(observations, other) { (observations[index].at, index) <= (each.at, other) }
+  }
 }
 
 // Whether the observation that a refusal names has the fault that it's blamed for.
@@ -229,9 +262,7 @@ pub spec fn EvidenceError.is_true_of(self, observations: [Observation], states: 
     :ends_too_soon(index) => observations.get(index) is some(each)
       and each.seen is :throughout(_, until) | :at_some_time(_, until)
       and until <= each.at
-    :too_many_open(index) => is_crowded(observations, index) and every other, each in observations {
-      if is_crowded(observations, other) { (observations[index].at, index) <= (each.at, other) }
-    }
+    :too_many_open(index) => is_first_crowded(observations, index)
     // This depends on the rates, so `Posterior.new` has a separate claim for it.
     :impossible(_) => true
   }
