@@ -23,6 +23,7 @@ pub data Waypoint { at: Moment, step: Step, stage: Frozen<Stage>, belief: List<W
 // where it is. So one pass finds the first impossible observation, without looking ahead.
 pub fn forward(model: Model, observations: [Observation]) -> List<Waypoint> fails EvidenceError {
   require not observations.is_empty()
+  proved require observation.run_forward(observations)
   claim succeeds or fails :impossible(_)
   claim if succeeds {
     is_chain(result, model)

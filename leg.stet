@@ -17,13 +17,37 @@ pub fn Leg.length(self) -> Duration { @end - @start }
 // stretches, it's the only one.
 pub fn split(observations: [Observation], states: [Text]) -> List<Leg> {
   require not observations.is_empty()
+  proved require observation.run_forward(observations)
+  claim cover(result, observations, states)
 
   var start = observations.map(each => each.start()).min() else panic("there are some")
   stretches = stretches_by_start(observations)
   var legs = List<Leg>(), barred_until = states.map(_ => start), begun = 0
-  for end in ends_of_legs(observations) {
+  ends = ends_of_legs(observations)
+  spec first = start
+  for done, end in ends {
+    invariant legs.size == done and start == if done == 0 { first } else { ends[done - 1] }
+    invariant every i, each in legs {
+      each.end == ends[i]
+        and each.start == (if i == 0 { first } else { ends[i - 1] })
+        and each.fits(observations, states)
+    }
+
+    invariant 0 <= begun <= stretches.size
+    invariant every k, index in stretches { (k < begun) == (observations[index].start() < start) }
+    invariant are_barred(barred_until, stretches, begun, observations, states, first)
+
     var debts = List<Int>()
+    spec earlier = begun
     while begun < stretches.size and observations[stretches[begun]].start() < end {
+      invariant earlier <= begun <= stretches.size
+      invariant every k in 0..begun { observations[stretches[k]].start() < end }
+      invariant are_barred(barred_until, stretches, begun, observations, states, first)
+      invariant every index: Int {
+        debts.has(index)
+          == any k in earlier..begun { stretches[k] == index and observations[index].is_debt() }
+      }
+
       index = stretches[begun]
       bar(edit barred_until, observations[index], states)
       if observations[index].is_debt() { debts.push(index) }
@@ -38,6 +62,20 @@ pub fn split(observations: [Observation], states: [Text]) -> List<Leg> {
 }
 
 fn stretches_by_start(observations: [Observation]) -> List<Int> {
+  claim every index in result {
+    0 <= index < observations.size and observations[index].is_stretch()
+  }
+
+  claim every index, each in observations {
+    if each.is_stretch() { result.has(index) }
+  }
+
+  claim every j in 0..result.size {
+    every i in 0..j {
+      observations[result[i]].start() <= observations[result[j]].start()
+    }
+  }
+
   List
     .filled_by(observations.size, index => index)
     .filter(index => observations[index].is_stretch())
@@ -45,6 +83,24 @@ fn stretches_by_start(observations: [Observation]) -> List<Int> {
 }
 
 fn ends_of_legs(observations: [Observation]) -> List<Moment> {
+  require not observations.is_empty()
+  proved require observation.run_forward(observations)
+  claim every j in 0..result.size {
+    every i in 0..j { result[i] < result[j] }
+  }
+
+  claim every each in observations {
+    if each.is_stretch() {
+      result.has(each.start()) and result.has(each.end() - 1us) and result.has(each.end())
+    }
+  }
+
+  claim every end in result {
+    any each in observations { each.start() <= end <= each.end() }
+  }
+
+  claim result.size > 0 and every each in observations { each.end() <= result[result.size - 1] }
+
   var ends: List<Moment> = [observations.map(each => each.end()).max() else panic("there are some")]
   for each in observations {
     // A stretch doesn't include its end, so a jump at that moment has a leg to itself.
@@ -59,9 +115,85 @@ fn ends_of_legs(observations: [Observation]) -> List<Moment> {
 // Keeps the system out of the states that a "throughout" leaves out, until that ends.
 fn bar(edit barred_until: List<Moment>, stretch: Observation, states: [Text]) {
   require barred_until.size == states.size
+  claim barred_until.size == states.size and every position, state in states {
+    barred_until[position]
+      == if stretch.leaves_out(state) {
+        max((old barred_until)[position], stretch.end())
+      } else {
+        (old barred_until)[position]
+      }
+  }
 
   :throughout(names, until) = stretch.seen else return
   for position, state in states {
     if not names.has(state) { barred_until[position] = max(barred_until[position], until) }
+  }
+}
+
+// These are the terms of the claims.
+
+// Whether a leg says just what the observations ask of it, and they ask the same of all its jumps.
+pub spec fn Leg.fits(self, observations: [Observation], states: [Text]) -> Bool {
+  @start <= @end
+    and (every each in observations {
+      if each.is_stretch() {
+        not (@straddles(each.start()) or @straddles(each.end() - 1us) or @straddles(each.end()))
+      }
+    })
+    and @may_enter.size == states.size
+    and (every position, state in states {
+      @may_enter[position] == every each in observations {
+        not (each.leaves_out(state) and each.at < @end < each.end())
+      }
+    })
+    and every index: Int {
+      @debts.has(index)
+        == (observations.get(index) is some(each)
+          and each.is_debt()
+          and @start <= each.start() < @end)
+    }
+}
+
+pub spec fn Leg.straddles(self, at: Moment) -> Bool { @start < at < @end }
+
+// Whether some legs follow one another from the start of the period to its end.
+pub spec fn cover(legs: [Leg], observations: [Observation], states: [Text]) -> Bool {
+  legs.size > 0
+    and (every each in legs { each.fits(observations, states) })
+    and (every i in 1..legs.size { legs[i - 1].end == legs[i].start < legs[i].end })
+    and (every i in 0..legs.size {
+      legs[0].start <= legs[i].start and legs[i].end <= legs[legs.size - 1].end
+    })
+    and legs[0].is_first(observations)
+    and observation.is_end(legs[legs.size - 1].end, observations)
+}
+
+pub spec fn Leg.is_first(self, observations: [Observation]) -> Bool {
+  observation.is_start(@start, observations) and every each in observations {
+    if each.is_stretch() { @end <= each.start() }
+  }
+}
+
+// Whether each state is barred until the latest end of the first few stretches that leave it out.
+spec fn are_barred(
+  barred_until: [Moment],
+  stretches: [Int],
+  count: Int,
+  observations: [Observation],
+  states: [Text],
+  first: Moment,
+) -> Bool {
+  require 0 <= count <= stretches.size, every index in stretches { 0 <= index < observations.size }
+
+  barred_until.size == states.size and every position, state in states {
+    (every k in 0..count {
+      if observations[stretches[k]].leaves_out(state) {
+        observations[stretches[k]].end() <= barred_until[position]
+      }
+    })
+      and (barred_until[position] == first or any k in 0..count {
+        observations[stretches[k]].leaves_out(state)
+          and observations[stretches[k]].end() == barred_until[position]
+      })
   }
 }

@@ -243,6 +243,29 @@ pub spec fn is_first_crowded(observations: [Observation], index: Int) -> Bool {
   }
 }
 
+// Whether each stretch ends after it starts, as it does if it's well formed.
+pub spec fn run_forward(observations: [Observation]) -> Bool {
+  every each in observations {
+    if each.is_stretch() { each.start() < each.end() }
+  }
+}
+
+// Whether a moment is the earliest that any observation gives.
+pub spec fn is_start(at: Moment, observations: [Observation]) -> Bool {
+  (any each in observations { each.start() == at })
+    and every each in observations { at <= each.start() }
+}
+
+pub spec fn is_end(at: Moment, observations: [Observation]) -> Bool {
+  (any each in observations { each.end() == at })
+    and every each in observations { each.end() <= at }
+}
+
+// Whether it's a "throughout" that doesn't list a state.
+pub spec fn Observation.leaves_out(self, state: Str) -> Bool {
+  @seen is :throughout(names, _) and not names.has(state)
+}
+
 // Whether the observation that a refusal names has the fault that it's blamed for.
 pub spec fn EvidenceError.is_true_of(self, observations: [Observation], states: [Text]) -> Bool {
   match self {
