@@ -1,5 +1,7 @@
 // What can happen during a leg. It's the model without the jumps that the leg rules out, and with a
 // copy of each state for each set of observations that may still be owed something.
+part proofs/stage
+
 import ./engine/span { Span }
 import ./engine/weight { Weight }
 import ./leg { Leg }
@@ -20,9 +22,18 @@ pub type Stage {
   pub readonly origins: List<Int?>,
   pub readonly spans: Frozen<List<Span>>,
 }
+  claim @origins.size == @situations.size
+  claim span.is_ladder(@spans, @situations.size) and span.can_fill(@spans, @leg.length())
 
 // No stretch has a say in the first leg, so the model's own spans serve.
 pub fn Stage.first(model: Model, leg: Leg) -> Stage {
+  claim identical(result.leg, leg) and result.is_plain(model)
+  claim every observations: List<Observation> {
+    if leg.fits(observations, model.states) and leg.is_first(observations) {
+      result.fits(model, observations)
+    }
+  }
+
   situations = List.filled_by(model.states.size, state => Situation { state, owed: [] })
   Stage { leg, situations, origins: situations.map(_ => none), spans: model.spans }
 }
@@ -37,12 +48,47 @@ pub fn Stage.next(
   edit ladders: Ladders,
 ) -> Stage {
   require belief.size == @situations.size
+  proved require @fits(model, observations) and leg.fits(observations, model.states)
+  proved require leg.length() <= ladders.period
+  claim ladders.period == old ladders.period
+  claim identical(result.leg, leg) and result.fits(model, observations)
+
+  // The origins are just the situations that were possible.
+  claim every to, origin in result.origins {
+    if origin is some(from) {
+      0 <= from < belief.size
+        and belief[from].is_possible()
+        and result.takes_over(to, @situations[from], model, observations)
+    }
+  }
+
+  claim every from in 0..belief.size {
+    if belief[from].is_possible() {
+      any to, origin in result.origins {
+        origin is not none and result.takes_over(to, @situations[from], model, observations)
+      }
+    }
+  }
 
   // Those that are impossible are left behind, and with them the debts that have fallen due.
   possible = List.filled_by(belief.size, from => from).filter(from => belief[from].is_possible())
   starts = possible.map(from => @situations[from].starting(leg, model, observations))
   situations = reachable(starts, leg, model, observations)
   origins = situations.map(each => starts.find(each).map(position => possible[position]))
+
+  prove every from in 0..belief.size {
+    if belief[from].is_possible() { possible.has(from) }
+  }
+
+  prove every position, from in possible {
+    any to, each in situations {
+      each == starts[position]
+        and origins[to] is not none
+        and each.starts_from(@situations[from], leg, model, observations)
+    }
+  } by {
+    prove situations.has(starts[position])
+  }
 
   links = situations.map(from => situations.map(to => from.leads_to(to, leg, model, observations)))
   spans = ladders.get(model, situations.map(each => each.state), links, leg.length())
@@ -51,6 +97,9 @@ pub fn Stage.next(
 
 // Takes on the debts that start with a leg, unless being in this state already settles them.
 fn Situation.starting(self, leg: Leg, model: Model, observations: [Observation]) -> Situation {
+  require 0 <= @state < model.states.size
+  claim result.starts_from(self, leg, model, observations)
+
   debts = unsettled(leg.debts, observations, model.states[@state], leg.start)
   Situation { state: @state, owed: @owed + debts }
 }
@@ -63,6 +112,14 @@ fn Situation.leads_to(
   model: Model,
   observations: [Observation],
 ) -> Bool {
+  require 0 <= @state < model.states.size,
+    0 <= to.state < model.states.size,
+    leg.may_enter.size == model.states.size
+  claim result
+    == (model.spans[0].can_move(@state, to.state)
+      and leg.may_enter[to.state]
+      and to.owed == still_owed(@owed, observations, model.states[to.state], leg.end))
+
   model.spans[0].moves[@state][to.state].is_possible()
     and leg.may_enter[to.state]
     and to.owed == unsettled(@owed, observations, model.states[to.state], leg.end)
@@ -70,6 +127,8 @@ fn Situation.leads_to(
 
 // What's still owed after arriving in a state. All the moments of a leg are alike in this.
 fn unsettled(owed: [Int], observations: [Observation], state: Str, at: Moment) -> List<Int> {
+  claim result == still_owed(owed, observations, state, at)
+
   owed.filter(
     index => not (observations.get(index) is some(each) and each.is_settled_by(state, at))
   )
@@ -83,38 +142,93 @@ fn reachable(
   model: Model,
   observations: [Observation],
 ) -> List<Situation> {
+  require leg.may_enter.size == model.states.size
+  proved require every each in starts { 0 <= each.state < model.states.size }
+  claim every each in result { 0 <= each.state < model.states.size }
+  claim every each in starts { result.has(each) }
+  claim every from in result {
+    every state, name in model.states {
+      if leg.may_enter[state] {
+        any to in result {
+          to.state == state and to.owed == still_owed(from.owed, observations, name, leg.end)
+        }
+      }
+    }
+  }
+
   // Neither a second visit nor the order of visits matters, so one pass finds every set of debts.
   var debts = List<List<Int>>()
   for each in starts { debts.push_unique(each.owed) }
   for state, name in model.states {
+    invariant every each in starts { debts.has(each.owed) }
+    invariant are_closed(debts, state, leg, model, observations)
+
     if not leg.may_enter[state] { continue }
+    spec before = debts
     for left in debts.map(owed => unsettled(owed, observations, name, leg.end)) {
       debts.push_unique(left)
     }
+
+    proof stay_closed(before, debts, state, leg, model, observations)
   }
 
   var situations = copy starts
   for state, name in model.states {
+    invariant every each in starts { situations.has(each) }
+    invariant every each in situations {
+      0 <= each.state < model.states.size and debts.has(each.owed)
+    }
+
+    invariant every earlier in 0..state {
+      every owed in debts {
+        if leg.may_enter[earlier] {
+          any to in situations {
+            to.state == earlier
+              and to.owed == still_owed(owed, observations, model.states[earlier], leg.end)
+          }
+        }
+      }
+    }
+
     if not leg.may_enter[state] { continue }
     for owed in debts {
       situations.push(Situation { state, owed: unsettled(owed, observations, name, leg.end) })
     }
   }
 
+  spec all = situations
   situations.sort()
   situations.dedup()
+  prove every each in all { situations.has(each) }
+  prove every each in situations { all.has(each) }
+  prove every each in situations { debts.has(each.owed) }
+  prove every state, name in model.states {
+    every owed in debts {
+      if leg.may_enter[state] {
+        any to in situations {
+          to.state == state and to.owed == still_owed(owed, observations, name, leg.end)
+        }
+      }
+    }
+  }
+
   situations
 }
 
 // The ladders that have been made for one period. Each takes as long to make as a model does, and a
 // logbook tends to need the same few again and again.
-pub type Ladders { period: Duration, made: Map<Shape, Frozen<List<Span>>> = Map() }
+pub type Ladders { pub readonly period: Duration, made: Map<Shape, Frozen<List<Span>>> = Map() }
+  claim every shape, spans in @made { follows_links(spans, shape.links, shape.longest) }
 
 // All that a ladder depends on besides the model, which is the state of each situation, and which
 // of them lead to which.
 data Shape { states: List<Int>, links: List<List<Bool>>, longest: Duration }
 
-pub fn Ladders.new(period: Duration) -> Ladders { Ladders { period } }
+pub fn Ladders.new(period: Duration) -> Ladders {
+  claim result.period == period
+
+  Ladders { period }
+}
 
 fn Ladders.get(
   edit self,
@@ -123,6 +237,10 @@ fn Ladders.get(
   take links: List<List<Bool>>,
   length: Duration,
 ) -> Frozen<List<Span>> {
+  proved require length <= @period and are_jumps_of(model, states, links)
+  claim @period == old @period
+  claim follows_links(result, old links, length)
+
   // Every stretch ends with a leg of one microsecond, which needs no doubling. Longer legs share a
   // ladder, whatever their lengths.
   shape = Shape { states, links, longest: if length == 1us { length } else { @period } }
@@ -139,10 +257,74 @@ fn Shape.is_whole(self, model: Model) -> Bool {
 // The chance of a jump that's ruled out is dropped, and not shared out among the others. That's
 // what keeps the odds of the remaining histories relative to each other.
 fn Shape.ladder(self, model: Model) -> List<Span> {
+  proved require are_jumps_of(model, @states, @links)
+  claim follows_links(result, @links, @longest)
+
   tick = model.spans[0]
   jumps = List.filled_by(@states.size, from => List.filled_by(@states.size, to => {
     if @links[from][to] { tick.moves[@states[from]][@states[to]] } else { Weight.zero }
   }))
 
   span.ladder(@states.map(state => tick.stays[state]), jumps, @longest)
+}
+
+// These are the terms of the claims.
+
+// Whether one microsecond holds just the jumps that the model and the leg permit, and each of them
+// settles the debts that it should.
+pub spec fn Stage.fits(self, rules: Model, observations: [Observation]) -> Bool {
+  @leg.fits(observations, rules.states)
+    and (every each in @situations { 0 <= each.state < rules.states.size })
+    and (every from, before in @situations {
+      every to, after in @situations {
+        if @spans[0].can_move(from, to) {
+          rules.spans[0].can_move(before.state, after.state)
+            and @leg.may_enter[after.state]
+            and after.owed
+              == still_owed(before.owed, observations, rules.states[after.state], @leg.end)
+        }
+      }
+    })
+    and every from, before in @situations {
+      every state in 0..rules.states.size {
+        if rules.spans[0].can_move(before.state, state) and @leg.may_enter[state] {
+          any to, after in @situations { after.state == state and @spans[0].can_move(from, to) }
+        }
+      }
+    }
+}
+
+// Whether its situations are the model's states, with nothing owed.
+pub spec fn Stage.is_plain(self, model: Model) -> Bool {
+  @situations.size == model.states.size
+    and every state, each in @situations { each.state == state and each.owed.is_empty() }
+}
+
+// Whether the situation at a position is what one from the previous stage turns into.
+pub spec fn Stage.takes_over(
+  self,
+  position: Int,
+  before: Situation,
+  model: Model,
+  observations: [Observation],
+) -> Bool {
+  @situations.get(position) is some(after) and after.starts_from(before, @leg, model, observations)
+}
+
+pub spec fn Situation.starts_from(
+  self,
+  before: Situation,
+  leg: Leg,
+  model: Model,
+  observations: [Observation],
+) -> Bool {
+  @state == before.state
+    and model.states.get(@state) is some(name)
+    and @owed == before.owed + still_owed(leg.debts, observations, name, leg.start)
+}
+
+pub spec fn still_owed(owed: [Int], observations: [Observation], state: Str, at: Moment) -> [Int] {
+  owed.filter(
+    index => not (observations.get(index) is some(each) and each.is_settled_by(state, at))
+  )
 }

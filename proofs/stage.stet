@@ -1,0 +1,96 @@
+// Why a stage has every situation that its jumps can lead to.
+part of stage
+
+// Whether a jump into any of the first few states leads from one of these sets of debts to another.
+spec fn are_closed(
+  debts: [List<Int>],
+  count: Int,
+  leg: Leg,
+  model: Model,
+  observations: [Observation],
+) -> Bool {
+  require count <= model.states.size, leg.may_enter.size == model.states.size
+
+  every state in 0..count {
+    every owed in debts {
+      if leg.may_enter[state] {
+        any left in debts {
+          left == still_owed(owed, observations, model.states[state], leg.end)
+        }
+      }
+    }
+  }
+}
+
+proof fn stay_closed(
+  before: [List<Int>],
+  after: [List<Int>],
+  state: Int,
+  leg: Leg,
+  model: Model,
+  observations: [Observation],
+) {
+  require 0 <= state < model.states.size, leg.may_enter.size == model.states.size
+
+  spec name = model.states[state]
+
+  require are_closed(before, state, leg, model, observations)
+  require every owed in before {
+    after.has(owed) and any left in after { left == still_owed(owed, observations, name, leg.end) }
+  }
+
+  require every left in after {
+    before.has(left) or any owed in before { left == still_owed(owed, observations, name, leg.end) }
+  }
+
+  claim are_closed(after, state + 1, leg, model, observations)
+
+  prove every other in 0..=state {
+    every owed in before {
+      still_owed(
+        still_owed(owed, observations, name, leg.end),
+        observations,
+        model.states[other],
+        leg.end,
+      )
+        == still_owed(
+          still_owed(owed, observations, model.states[other], leg.end),
+          observations,
+          name,
+          leg.end,
+        )
+    }
+  } by {
+    order_is_ignored(owed, observations, name, model.states[other], leg.end)
+  }
+
+  prove every owed in before {
+    still_owed(still_owed(owed, observations, name, leg.end), observations, name, leg.end)
+      == still_owed(owed, observations, name, leg.end)
+  } by {
+    order_is_ignored(owed, observations, name, name, leg.end)
+  }
+}
+
+proof fn order_is_ignored(owed: [Int], observations: [Observation], a: Str, b: Str, at: Moment) {
+  claim still_owed(still_owed(owed, observations, a, at), observations, b, at)
+    == still_owed(still_owed(owed, observations, b, at), observations, a, at)
+  claim still_owed(still_owed(owed, observations, a, at), observations, a, at)
+    == still_owed(owed, observations, a, at)
+}
+
+spec fn are_jumps_of(model: Model, states: [Int], links: [List<Bool>]) -> Bool {
+  (every state in states { 0 <= state < model.states.size })
+    and links.size == states.size
+    and every from, row in links {
+      row.size == states.size and every to, is_linked in row {
+        if is_linked { model.spans[0].can_move(states[from], states[to]) }
+      }
+    }
+}
+
+spec fn follows_links(spans: [Span], links: [List<Bool>], length: Duration) -> Bool {
+  span.is_ladder(spans, links.size) and span.can_fill(spans, length) and every from, row in links {
+    every to, is_linked in row { spans[0].can_move(from, to) == is_linked }
+  }
+}
