@@ -6,13 +6,19 @@ import ./engine/weight
 import ./filter { Step, Waypoint }
 import ./history { History }
 import ./model { Model }
+import ./observation { Observation }
 import ./stage { Stage }
 
 // The situation at a waypoint, and whether there were any jumps since the one before.
 data Drawn { situation: Int, has_moved: Bool }
 
-pub fn draw(edit rng: Rng, model: Model, waypoints: [Waypoint]) -> History {
-  proved require filter.is_chain(waypoints, model)
+pub fn draw(
+  edit rng: Rng,
+  model: Model,
+  observations: [Observation],
+  waypoints: [Waypoint],
+) -> History {
+  proved require filter.is_chain(waypoints, model, observations)
   claim result.start() == waypoints[0].at and result.end() == waypoints[waypoints.size - 1].at
   claim result.follows(model.rates) and result.states == model.states
   claim every waypoint in waypoints {
@@ -21,7 +27,7 @@ pub fn draw(edit rng: Rng, model: Model, waypoints: [Waypoint]) -> History {
     }
   }
 
-  drawn = sample_backward(edit rng, model, waypoints)
+  drawn = sample_backward(edit rng, model, observations, waypoints)
   first = waypoints[0].stage.situations[drawn[0].situation]
   var history = History.starting(model.states, model.states[first.state], waypoints[0].at)
   for index in 1..waypoints.size {
@@ -46,8 +52,13 @@ pub fn draw(edit rng: Rng, model: Model, waypoints: [Waypoint]) -> History {
   history
 }
 
-fn sample_backward(edit rng: Rng, model: Model, waypoints: [Waypoint]) -> List<Drawn> {
-  proved require filter.is_chain(waypoints, model)
+fn sample_backward(
+  edit rng: Rng,
+  model: Model,
+  observations: [Observation],
+  waypoints: [Waypoint],
+) -> List<Drawn> {
+  proved require filter.is_chain(waypoints, model, observations)
   claim result.size == waypoints.size
   claim every i in 0..result.size { waypoints[i].may_be_in(result[i].situation) }
   claim every i in 1..result.size {

@@ -152,13 +152,28 @@ pub spec fn History.obeys(self, rules: Model) -> Bool {
 
 // Whether it agrees with the observation at a position, and with all that come before that one.
 pub spec fn History.agrees_through(self, observations: [Observation], last: Int) -> Bool {
-  observations.get(last) is some(final) and every index, each in observations {
-    if each.at < final.at or (each.at == final.at and index <= last) { @agrees_with(each) }
+  every index, each in observations {
+    if index == last or observation.comes_before(observations, index, last) { @agrees_with(each) }
   }
 }
 
 pub spec fn History.agrees_with(self, observation: Observation) -> Bool {
-  @state_at(observation.at) is some(state) and observation.seen.allows(state)
+  match observation.seen {
+    :throughout(names, until) => every at: Moment {
+      if observation.at <= at < until { @is_among(names, at) }
+    }
+    :at_some_time(names, until) => any at: Moment {
+      observation.at <= at < until and @is_among(names, at)
+    }
+    :entered(name) => @state_at(observation.at) == name
+      and @state_at(observation.at - 1us) is some(before)
+      and before != name
+    else => @state_at(observation.at) is some(state) and observation.seen.allows(state)
+  }
+}
+
+pub spec fn History.is_among(self, names: [Text], at: Moment) -> Bool {
+  @state_at(at) is some(state) and names.has(state)
 }
 
 pub spec fn History.last_state(self) -> Str { @stays[@stays.size - 1].state }

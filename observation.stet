@@ -250,6 +250,14 @@ pub spec fn run_forward(observations: [Observation]) -> Bool {
   }
 }
 
+// Whether one observation comes before another, in the search for the first impossible one. An "at
+// some time" is dated at its end, and any other at its `at`. Ties go by position.
+pub spec fn comes_before(observations: [Observation], first: Int, second: Int) -> Bool {
+  observations.get(first) is some(a)
+    and observations.get(second) is some(b)
+    and (a.date() < b.date() or (a.date() == b.date() and first < second))
+}
+
 // Whether a moment is the earliest that any observation gives.
 pub spec fn is_start(at: Moment, observations: [Observation]) -> Bool {
   (any each in observations { each.start() == at })

@@ -11,7 +11,8 @@ pub type Posterior {
   pub readonly observations: List<Observation>,
   waypoints: List<Waypoint>,
 }
-  claim filter.is_chain(@waypoints, @model) and filter.heeds_all(@waypoints, @model, @observations)
+  claim filter.is_chain(@waypoints, @model, @observations)
+    and filter.heeds_all(@waypoints, @observations)
 
 // The observations can be in any order. Those at the same moment are taken in the order given.
 pub fn Posterior.new(take model: Model, take observations: List<Observation>) -> Posterior
@@ -44,7 +45,6 @@ pub fn Posterior.start(self) -> Moment {
   claim any observation in @observations { observation.start() == result }
   claim every observation in @observations { result <= observation.start() }
 
-  proof filter.times_never_fall(@waypoints, @model, @waypoints.size - 1)
   @waypoints[0].at
 }
 
@@ -53,7 +53,6 @@ pub fn Posterior.end(self) -> Moment {
   claim any observation in @observations { observation.end() == result }
   claim every observation in @observations { observation.end() <= result }
 
-  proof filter.times_never_fall(@waypoints, @model, @waypoints.size - 1)
   @waypoints[@waypoints.size - 1].at
 }
 
@@ -65,7 +64,7 @@ pub fn Posterior.draw(self, edit rng: Rng) -> History {
   claim never panics except ["deep recursion"]
   claim terminates
 
-  drawing.draw(edit rng, @model, @waypoints)
+  drawing.draw(edit rng, @model, @observations, @waypoints)
 }
 
 // The rules for a drawn history. That its stays have no gaps or overlaps is a claim of its type.

@@ -16,13 +16,30 @@ pub spec fn Timeline.obeys(self, rules: Model) -> Bool {
     }
 }
 
+pub spec fn Timeline.state_at(self, at: Moment) -> Str? { @states.get((at - @start).micros()) }
+
 pub spec fn Timeline.agrees_with(self, observation: Observation) -> Bool {
-  @states.get((observation.at - @start).micros()) is some(state) and observation.seen.allows(state)
+  match observation.seen {
+    :throughout(names, until) => every at: Moment {
+      if observation.at <= at < until { @is_among(names, at) }
+    }
+    :at_some_time(names, until) => any at: Moment {
+      observation.at <= at < until and @is_among(names, at)
+    }
+    :entered(name) => @state_at(observation.at) == name
+      and @state_at(observation.at - 1us) is some(before)
+      and before != name
+    else => @state_at(observation.at) is some(state) and observation.seen.allows(state)
+  }
+}
+
+pub spec fn Timeline.is_among(self, names: [Text], at: Moment) -> Bool {
+  @state_at(at) is some(state) and names.has(state)
 }
 
 // Whether it agrees with all the observations that come before the one at a position.
 pub spec fn Timeline.agrees_before(self, observations: [Observation], next: Int) -> Bool {
-  observations.get(next) is some(limit) and every index, each in observations {
-    if each.at < limit.at or (each.at == limit.at and index < next) { @agrees_with(each) }
+  0 <= next < observations.size and every index, each in observations {
+    if observation.comes_before(observations, index, next) { @agrees_with(each) }
   }
 }

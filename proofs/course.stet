@@ -1,0 +1,89 @@
+// A course is a state for every Moment. The proofs work with courses, since those have no ends to
+// fall off, and then carry what they find over to histories and timelines.
+import ../history { History }
+import ../model { Model }
+import ../observation { Observation }
+
+pub spec data Course { states: List<Text> }
+
+pub spec fn Course.at(self, at: Moment) -> Str {
+  opaque
+
+  @states.get(at.micros() + (1 << 59)) else ""
+}
+
+pub spec fn Course.jumps_at(self, at: Moment) -> Bool { @at(at - 1us) != @at(at) }
+
+pub spec fn Course.obeys(self, rules: Model) -> Bool {
+  (every at: Moment { rules.states.has(@at(at)) }) and every before: Moment {
+    every after: Moment {
+      if after - before == 1us and @at(before) != @at(after) {
+        model.has_rate(rules.rates, @at(before), @at(after))
+      }
+    }
+  }
+}
+
+// Whether its jumps so far, if they're inside a "throughout", have been into states that it lists.
+pub spec fn Course.keeps_to(self, observation: Observation, now: Moment) -> Bool {
+  every at: Moment {
+    if observation.at < at < observation.end() and at <= now and observation.leaves_out(@at(at)) {
+      not @jumps_at(at)
+    }
+  }
+}
+
+pub spec fn Course.has_settled(self, observation: Observation, now: Moment) -> Bool {
+  any at: Moment { at <= now and @settles(observation, at) }
+}
+
+pub spec fn Course.settles(self, observation: Observation, at: Moment) -> Bool {
+  observation.start() <= at
+    and observation.is_settled_by(@at(at), at)
+    and (observation.seen is not :entered(_) or @jumps_at(at))
+}
+
+// Whether it survives the weighing of an observation, on that observation's date.
+pub spec fn Course.passes(self, observation: Observation) -> Bool {
+  observation.seen.allows(@at(observation.date()))
+    and (not observation.is_debt() or @has_settled(observation, observation.date()))
+}
+
+pub spec fn Course.agrees_with(self, observation: Observation) -> Bool {
+  @passes(observation) and @keeps_to(observation, observation.end())
+}
+
+// A history, with its first and last stays extended for good.
+pub spec fn of(history: History) -> Course {
+  opaque
+
+  claim every at: Moment { history.state_at(within(history, at)) == result.at(at) }
+
+  Course {
+    states: range_list(-(1 << 59), (1 << 59) + 1).map(micros => {
+      history.state_at(within(history, Moment.checked_from_micros(micros) else history.start()))
+        else ""
+    }),
+  }
+}
+
+pub spec fn within(history: History, at: Moment) -> Moment {
+  if at < history.start() {
+    history.start()
+  } else if at > history.end() {
+    history.end()
+  } else {
+    at
+  }
+}
+
+pub proof fn obeys_as_history_does(history: History, rules: Model) {
+  require history.obeys(rules)
+  claim of(history).obeys(rules)
+}
+
+pub proof fn agrees_as_history_does(history: History, observation: Observation) {
+  require history.agrees_with(observation),
+    if observation.is_stretch() { observation.start() < observation.end() }
+  claim of(history).agrees_with(observation)
+}
