@@ -1,5 +1,5 @@
 // Forward filtering, which weighs each state by the observations up to each point in time.
-part proofs/filter
+part proofs/filter, proofs/following
 
 import ./engine/span
 import ./engine/weight { Weight }

@@ -99,6 +99,10 @@ internal fn History.stay_for(edit self, length: Duration) {
   require length >= 0s
   claim @continues(old self) and @last_state() == (old self).last_state()
   claim @end() == (old self).end() + length
+  claim every at: Moment {
+    if (old self).end() <= at <= @end() { @state_at(at) == @last_state() }
+  }
+
   claim every rates: List<Rate> {
     if (old self).follows(rates) { @follows(rates) }
   }

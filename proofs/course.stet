@@ -9,7 +9,14 @@ pub spec data Course { states: List<Text> }
 pub spec fn Course.at(self, at: Moment) -> Str {
   opaque
 
-  @states.get(at.micros() + (1 << 59)) else ""
+  // A proof's text has no limit, but this is passed to code, which does.
+  claim result.size <= Size.max_items()
+
+  if @states.get(at.micros() + (1 << 59)) is some(state) and state.size <= Size.max_items() {
+    state
+  } else {
+    ""
+  }
 }
 
 pub spec fn Course.jumps_at(self, at: Moment) -> Bool { @at(at - 1us) != @at(at) }
@@ -86,4 +93,46 @@ pub proof fn agrees_as_history_does(history: History, observation: Observation) 
   require history.agrees_with(observation),
     if observation.is_stretch() { observation.start() < observation.end() }
   claim of(history).agrees_with(observation)
+}
+
+pub proof fn history_agrees(history: History, observation: Observation) {
+  require of(history).agrees_with(observation),
+    if observation.is_stretch() { observation.start() < observation.end() }
+  require history.start() <= observation.start(), observation.end() <= history.end()
+  claim history.agrees_with(observation)
+
+  if observation.seen is :throughout(names, until) {
+    prove every at: Moment {
+      if observation.at <= at < until { history.is_among(names, at) }
+    } by {
+      stays_inside(of(history), observation, at)
+    }
+  }
+}
+
+// A course that starts a "throughout" in its states, and only jumps among them, never leaves them.
+pub proof fn stays_inside(way: Course, observation: Observation, at: Moment) {
+  require way.agrees_with(observation), observation.at <= at < observation.end()
+  decreases (at - observation.at).micros()
+  claim not observation.leaves_out(way.at(at))
+
+  if at > observation.at { stays_inside(way, observation, at - 1us) }
+}
+
+// Whether two courses are the same up to a moment.
+pub spec fn Course.matches(self, other: Course, now: Moment) -> Bool {
+  every at: Moment {
+    if at <= now { @at(at) == other.at(at) }
+  }
+}
+
+pub proof fn past_is_kept(way: Course, later: Course, observation: Observation, now: Moment) {
+  require later.matches(way, now)
+  claim later.keeps_to(observation, now) == way.keeps_to(observation, now)
+  claim later.has_settled(observation, now) == way.has_settled(observation, now)
+}
+
+pub proof fn grows_as_history_does(earlier: History, history: History) {
+  require history.continues(earlier)
+  claim of(history).matches(of(earlier), earlier.end())
 }
