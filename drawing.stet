@@ -3,6 +3,7 @@
 part proofs/drawing
 
 import random { Rng }
+import ./engine/span
 import ./engine/weight
 import ./filter { Waypoint }
 import ./history { History }
@@ -127,7 +128,8 @@ fn fill_jumps(
   from: Int,
   to: Int,
 ) {
-  require 0 <= level < during.spans.size
+  require 0 <= level <= span.longest_level
+  proved require level < during.spans.size
   proved require during.fits(model, observations) and observation.run_forward(observations)
   proved require during.spans[level].can_move(from, to)
     and ends_in(history, during, from, model, observations)

@@ -1,5 +1,5 @@
 // Forward filtering, which weighs each state by the observations up to each point in time.
-part proofs/filter, proofs/following
+part proofs/filter, proofs/following, proofs/timelines
 
 import ./engine/span
 import ./engine/weight { Weight }
@@ -63,6 +63,7 @@ pub fn forward(model: Model, observations: [Observation]) -> List<Waypoint> fail
 
       index = order[done]
       wait_until(edit waypoints, observations[index].date(), model, observations)
+      proof earlier_are_explicable(waypoints, order, done, model, observations)
       proof dead_end_is_inexplicable(waypoints, index, model, observations)
       if not observe(edit waypoints, index, model, observations) { fail :impossible(index) }
       done += 1
@@ -72,6 +73,7 @@ pub fn forward(model: Model, observations: [Observation]) -> List<Waypoint> fail
   }
 
   prove done == order.size
+  proof all_are_explicable(waypoints, model, observations)
   waypoints
 }
 
@@ -103,6 +105,7 @@ fn turn(
     and next.start < next.end
   proved require next.length() <= ladders.period
   claim is_chain(waypoints, model, observations) and ladders.period == old ladders.period
+  claim never panics
   claim latest(waypoints).at == next.start and identical(latest(waypoints).stage.leg, next)
   claim every index: Int {
     have_weighed(waypoints, index) == have_weighed(old waypoints, index)

@@ -146,11 +146,9 @@ pub spec fn Leg.fits(self, observations: [Observation], states: [Text]) -> Bool 
         not (each.leaves_out(state) and each.at < @end < each.end())
       }
     })
-    and every index: Int {
-      @debts.has(index)
-        == (observations.get(index) is some(each)
-          and each.is_debt()
-          and @start <= each.start() < @end)
+    and (every index in @debts { 0 <= index < observations.size })
+    and every index, each in observations {
+      @debts.has(index) == (each.is_debt() and @start <= each.start() < @end)
     }
 }
 

@@ -50,6 +50,7 @@ pub fn Stage.next(
   require belief.size == @situations.size
   proved require @fits(model, observations) and leg.fits(observations, model.states)
   proved require leg.length() <= ladders.period
+  claim never panics
   claim ladders.period == old ladders.period
   claim identical(result.leg, leg) and result.fits(model, observations)
 
@@ -90,7 +91,7 @@ pub fn Stage.next(
     prove situations.has(starts[position])
   }
 
-  links = situations.map(from => situations.map(to => from.leads_to(to, leg, model, observations)))
+  links = situations.map(from => from.links(situations, leg, model, observations))
   spans = ladders.get(model, situations.map(each => each.state), links, leg.length())
   Stage { leg, situations, origins, spans }
 }
@@ -104,25 +105,30 @@ fn Situation.starting(self, leg: Leg, model: Model, observations: [Observation])
   Situation { state: @state, owed: @owed + debts }
 }
 
-// Whether one jump during a leg can lead from this situation to another.
-fn Situation.leads_to(
+// Whether one jump during a leg can lead from this situation to each of some others.
+fn Situation.links(
   self,
-  to: Situation,
+  others: [Situation],
   leg: Leg,
   model: Model,
   observations: [Observation],
-) -> Bool {
-  require 0 <= @state < model.states.size,
-    0 <= to.state < model.states.size,
-    leg.may_enter.size == model.states.size
-  claim result
-    == (model.spans[0].can_move(@state, to.state)
-      and leg.may_enter[to.state]
-      and to.owed == still_owed(@owed, observations, model.states[to.state], leg.end))
+) -> List<Bool> {
+  require 0 <= @state < model.states.size, leg.may_enter.size == model.states.size
+  proved require every each in others { 0 <= each.state < model.states.size }
+  claim result.size == others.size and every position, to in others {
+    result[position]
+      == (model.spans[0].can_move(@state, to.state)
+        and leg.may_enter[to.state]
+        and to.owed == still_owed(@owed, observations, model.states[to.state], leg.end))
+  }
 
-  model.spans[0].moves[@state][to.state].is_possible()
-    and leg.may_enter[to.state]
-    and to.owed == unsettled(@owed, observations, model.states[to.state], leg.end)
+  claim never panics
+
+  others.map(
+    to => model.spans[0].moves[@state][to.state].is_possible()
+      and leg.may_enter[to.state]
+      and to.owed == unsettled(@owed, observations, model.states[to.state], leg.end)
+  )
 }
 
 // What's still owed after arriving in a state. All the moments of a leg are alike in this.
@@ -254,18 +260,32 @@ fn Shape.is_whole(self, model: Model) -> Bool {
     and @links == model.spans[0].moves.map(row => row.map(chance => chance.is_possible()))
 }
 
-// The chance of a jump that's ruled out is dropped, and not shared out among the others. That's
-// what keeps the odds of the remaining histories relative to each other.
 fn Shape.ladder(self, model: Model) -> List<Span> {
   proved require are_jumps_of(model, @states, @links)
   claim follows_links(result, @links, @longest)
+  claim never panics
 
   tick = model.spans[0]
-  jumps = List.filled_by(@states.size, from => List.filled_by(@states.size, to => {
-    if @links[from][to] { tick.moves[@states[from]][@states[to]] } else { Weight.zero }
-  }))
+  stays = @states.map(state => tick.stays[state])
+  jumps = List.filled_by(
+    @states.size,
+    from => chances_of_jumping(tick.moves[@states[from]], @states, @links[from]),
+  )
+  span.ladder(stays, jumps, @longest)
+}
 
-  span.ladder(@states.map(state => tick.stays[state]), jumps, @longest)
+// The chance of a jump that's ruled out is dropped, and not shared out among the others. That's
+// what keeps the odds of the remaining histories relative to each other.
+fn chances_of_jumping(moves: [Weight], states: [Int], links: [Bool]) -> List<Weight> {
+  require links.size == states.size
+  proved require every state in states { 0 <= state < moves.size }
+  claim result.size == states.size and every to, chance in result {
+    chance.is_possible() == (links[to] and moves[states[to]].is_possible())
+  }
+
+  claim never panics
+
+  List.filled_by(states.size, to => if links[to] { moves[states[to]] } else { Weight.zero })
 }
 
 // These are the terms of the claims.
@@ -273,6 +293,8 @@ fn Shape.ladder(self, model: Model) -> List<Span> {
 // Whether one microsecond holds just the jumps that the model and the leg permit, and each of them
 // settles the debts that it should.
 pub spec fn Stage.fits(self, rules: Model, observations: [Observation]) -> Bool {
+  opaque
+
   @leg.fits(observations, rules.states)
     and (every each in @situations { 0 <= each.state < rules.states.size })
     and (every from, before in @situations {

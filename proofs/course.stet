@@ -3,6 +3,7 @@
 import ../history { History }
 import ../model { Model }
 import ../observation { Observation }
+import ../timeline { Timeline }
 
 pub spec data Course { states: List<Text> }
 
@@ -22,6 +23,8 @@ pub spec fn Course.at(self, at: Moment) -> Str {
 pub spec fn Course.jumps_at(self, at: Moment) -> Bool { @at(at - 1us) != @at(at) }
 
 pub spec fn Course.obeys(self, rules: Model) -> Bool {
+  opaque
+
   (every at: Moment { rules.states.has(@at(at)) }) and every before: Moment {
     every after: Moment {
       if after - before == 1us and @at(before) != @at(after) {
@@ -33,6 +36,8 @@ pub spec fn Course.obeys(self, rules: Model) -> Bool {
 
 // Whether its jumps so far, if they're inside a "throughout", have been into states that it lists.
 pub spec fn Course.keeps_to(self, observation: Observation, now: Moment) -> Bool {
+  opaque
+
   every at: Moment {
     if observation.at < at < observation.end() and at <= now and observation.leaves_out(@at(at)) {
       not @jumps_at(at)
@@ -41,6 +46,8 @@ pub spec fn Course.keeps_to(self, observation: Observation, now: Moment) -> Bool
 }
 
 pub spec fn Course.has_settled(self, observation: Observation, now: Moment) -> Bool {
+  opaque
+
   any at: Moment { at <= now and @settles(observation, at) }
 }
 
@@ -66,12 +73,7 @@ pub spec fn of(history: History) -> Course {
 
   claim every at: Moment { history.state_at(within(history, at)) == result.at(at) }
 
-  Course {
-    states: range_list(-(1 << 59), (1 << 59) + 1).map(micros => {
-      history.state_at(within(history, Moment.checked_from_micros(micros) else history.start()))
-        else ""
-    }),
-  }
+  Course { states: all_moments().map(at => history.state_at(within(history, at)) else "") }
 }
 
 pub spec fn within(history: History, at: Moment) -> Moment {
@@ -135,4 +137,70 @@ pub proof fn past_is_kept(way: Course, later: Course, observation: Observation, 
 pub proof fn grows_as_history_does(earlier: History, history: History) {
   require history.continues(earlier)
   claim of(history).matches(of(earlier), earlier.end())
+}
+
+// Whether it makes no jumps after a moment.
+pub spec fn Course.rests_from(self, now: Moment) -> Bool {
+  every at: Moment {
+    if now <= at { @at(at) == @at(now) }
+  }
+}
+
+pub spec fn always(state: Str) -> Course {
+  opaque
+
+  require state.size <= Size.max_items()
+  claim every at: Moment { result.at(at) == state }
+
+  Course { states: all_moments().map(_ => state) }
+}
+
+// The same course until a moment, and in one state from then on.
+pub spec fn Course.then(self, start: Moment, state: Str) -> Course {
+  opaque
+
+  require state.size <= Size.max_items()
+  claim every at: Moment {
+    result.at(at) == if at < start { @at(at) } else { state }
+  }
+
+  Course { states: all_moments().map(at => if at < start { @at(at) } else { state }) }
+}
+
+spec fn all_moments() -> [Moment] {
+  opaque
+
+  claim result.size == (1 << 60) + 1 and every i, at in result { at.micros() == i - (1 << 59) }
+
+  range_list(-(1 << 59), (1 << 59) + 1)
+    .map(micros => Moment.checked_from_micros(micros) else Moment.epoch())
+}
+
+pub spec fn Course.timeline(self) -> Timeline {
+  opaque
+
+  claim every at: Moment { result.state_at(at) == @at(at) }
+  claim result.states.size == all_moments().size
+    and every i, state in result.states { state == @at(all_moments()[i]) }
+
+  Timeline { start: all_moments()[0], states: all_moments().map(at => @at(at)) }
+}
+
+pub proof fn timeline_obeys(way: Course, rules: Model) {
+  require way.obeys(rules)
+  claim way.timeline().obeys(rules)
+}
+
+pub proof fn timeline_agrees(way: Course, observation: Observation) {
+  require way.agrees_with(observation),
+    if observation.is_stretch() { observation.start() < observation.end() }
+  claim way.timeline().agrees_with(observation)
+
+  if observation.seen is :throughout(names, until) {
+    prove every at: Moment {
+      if observation.at <= at < until { way.timeline().is_among(names, at) }
+    } by {
+      stays_inside(way, observation, at)
+    }
+  }
 }

@@ -11,6 +11,8 @@ pub spec fn bears_out(
   model: Model,
   observations: [Observation],
 ) -> Bool {
+  opaque
+
   during.situations.get(position) is some(situation)
     and model.states.get(situation.state) == way.at(now)
     and keeps_to_all(way, observations, now)
@@ -31,6 +33,8 @@ pub spec fn has_followed(
   model: Model,
   observations: [Observation],
 ) -> Bool {
+  opaque
+
   waypoints.get(last) is some(final)
     and bears_out(way, final.stage, position, final.at, model, observations)
     and every i in 0..=last {
@@ -150,16 +154,36 @@ pub proof fn follows_step(
   }
 
   if after.step is :turned {
-    prove after.stage.takes_over(to, before.stage.situations[from], model, observations)
-    prove every index, each in observations {
-      if after.stage.leg.debts.has(index) {
-        after.stage.situations[to].owed.has(index) or later.settles(each, after.at)
-      }
-    }
+    follows_turn(later, before.stage, after.stage, from, to, after.at, model, observations)
   }
 
   prove bears_out(later, after.stage, to, after.at, model, observations)
   if after.step is :observed(index) {
     prove before.survives(from, index, model, observations) and later.passes(observations[index])
+  }
+}
+
+// A debt that starts with a leg is owed, unless the course is already where that settles it.
+proof fn follows_turn(
+  way: Course,
+  before: Stage,
+  after: Stage,
+  from: Int,
+  to: Int,
+  now: Moment,
+  model: Model,
+  observations: [Observation],
+) {
+  require bears_out(way, before, from, now, model, observations),
+    before.leg.end == now == after.leg.start
+  require after.leg.fits(observations, model.states),
+    after.takes_over(to, before.situations[from], model, observations)
+  require observation.run_forward(observations)
+  claim bears_out(way, after, to, now, model, observations)
+
+  prove every index, each in observations {
+    if after.leg.debts.has(index) {
+      after.situations[to].owed.has(index) or way.settles(each, now)
+    }
   }
 }
