@@ -38,7 +38,7 @@ pub fn forward(model: Model, observations: [Observation]) -> List<Waypoint> fail
       and are_explicable_before(model, observations, index)
   }
 
-  order = observations.sorted_indexes((a, b) => a.date() < b.date())
+  order = observations.map(each => each.date()).sorted_indexes((a, b) => a < b)
   legs = leg.split(observations, model.states)
   spec period = legs[legs.size - 1].end - legs[0].start
   var ladders = Ladders(legs[legs.size - 1].end - legs[0].start)

@@ -76,10 +76,10 @@ fn stretches_by_start(observations: [Observation]) -> List<Int> {
     }
   }
 
-  List
-    .filled_by(observations.size, index => index)
-    .filter(index => observations[index].is_stretch())
-    .sorted_by(index => observations[index].start())
+  indexes = List.filled_by(observations.size, index => index)
+  stretches = indexes.filter(index => observations[index].is_stretch())
+  starts = stretches.map(index => observations[index].start())
+  starts.sorted_indexes((a, b) => a < b).map(position => stretches[position])
 }
 
 fn ends_of_legs(observations: [Observation]) -> List<Moment> {

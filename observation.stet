@@ -59,16 +59,35 @@ EvidenceError is Shown {
 
 // The earliest time that it gives. An entry also counts the microsecond that its jump is from.
 pub fn Observation.start(self) -> Moment {
+  // The claims on the period and on what's impossible are in terms of this function and the next
+  // two, so they have their own.
+  claim result == match @seen {
+    :certainly(_)
+      | :one_of(_)
+      | :likelihoods(_)
+      | :nothing
+      | :throughout(_, _)
+      | :at_some_time(_, _) => @at
+    :entered(_) => @at - 1us
+  }
+
   if @seen is :entered(_) { @at - 1us } else { @at }
 }
 
 // The latest time that it gives.
 pub fn Observation.end(self) -> Moment {
+  claim result == match @seen {
+    :certainly(_) | :one_of(_) | :likelihoods(_) | :nothing | :entered(_) => @at
+    :throughout(_, until) | :at_some_time(_, until) => until
+  }
+
   if @seen is :throughout(_, until) | :at_some_time(_, until) { until } else { @at }
 }
 
 // When it's weighed, which decides which impossible observation is the first.
 internal fn Observation.date(self) -> Moment {
+  claim result == if @seen is :throughout(_, _) { @start() } else { @end() }
+
   if @seen is :at_some_time(_, until) { until } else { @at }
 }
 

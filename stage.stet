@@ -72,24 +72,38 @@ pub fn Stage.next(
   }
 
   // Those that are impossible are left behind, and with them the debts that have fallen due.
-  possible = List.filled_by(belief.size, from => from).filter(from => belief[from].is_possible())
-  starts = possible.map(from => @situations[from].starting(leg, model, observations))
-  situations = reachable(starts, leg, model, observations)
-  origins = situations.map(each => starts.find(each).map(position => possible[position]))
-
-  prove every from in 0..belief.size {
-    if belief[from].is_possible() { possible.has(from) }
-  }
-
-  prove every position, from in possible {
-    any to, each in situations {
-      each == starts[position]
-        and origins[to] is not none
-        and each.starts_from(@situations[from], leg, model, observations)
+  starts = List.filled_by(belief.size, from => {
+    if belief[from].is_possible() {
+      some(@situations[from].starting(leg, model, observations))
+    } else {
+      none
     }
-  } by {
-    prove situations.has(starts[position])
+  })
+
+  situations = reachable(starts.filter_map(each => each), leg, model, observations)
+  origins = situations.map(each => starts.find(some(each)))
+  prove every start in starts {
+    if start is some(each) { situations.has(each) }
   }
+
+  Stage.among(situations, origins, leg, model, observations, edit ladders)
+}
+
+fn Stage.among(
+  take situations: List<Situation>,
+  take origins: List<Int?>,
+  leg: Leg,
+  model: Model,
+  observations: [Observation],
+  edit ladders: Ladders,
+) -> Stage {
+  require origins.size == situations.size
+  proved require leg.fits(observations, model.states) and leg.length() <= ladders.period
+  proved require are_complete(situations, leg, model, observations)
+  claim identical(result.situations, old situations) and identical(result.origins, old origins)
+  claim identical(result.leg, leg) and result.fits(model, observations)
+  claim ladders.period == old ladders.period
+  claim never panics
 
   links = situations.map(from => from.links(situations, leg, model, observations))
   spans = ladders.get(model, situations.map(each => each.state), links, leg.length())
@@ -150,17 +164,7 @@ fn reachable(
 ) -> List<Situation> {
   require leg.may_enter.size == model.states.size
   proved require every each in starts { 0 <= each.state < model.states.size }
-  claim every each in result { 0 <= each.state < model.states.size }
-  claim every each in starts { result.has(each) }
-  claim every from in result {
-    every state, name in model.states {
-      if leg.may_enter[state] {
-        any to in result {
-          to.state == state and to.owed == still_owed(from.owed, observations, name, leg.end)
-        }
-      }
-    }
-  }
+  claim are_complete(result, leg, model, observations) and every each in starts { result.has(each) }
 
   // Neither a second visit nor the order of visits matters, so one pass finds every set of debts.
   var debts = List<List<Int>>()
