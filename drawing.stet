@@ -30,7 +30,6 @@ pub fn draw(
 
   drawn = sample_backward(edit rng, model, observations, waypoints)
   var history = History.starting(model.states, model.states[drawn[0].situation], waypoints[0].at)
-  proof filter.follows_start(course.of(history), waypoints, drawn[0].situation, model, observations)
   for index in 1..waypoints.size {
     invariant history.start() == waypoints[0].at and history.end() == waypoints[index - 1].at
     invariant history.states == model.states and history.follows(model.rates)

@@ -59,7 +59,6 @@ pub fn forward(model: Model, observations: [Observation]) -> List<Waypoint> fail
 
     while done < order.size and observations[order[done]].date() <= next.end {
       invariant has_got_to(waypoints, order, done, model, observations)
-      invariant identical(latest(waypoints).stage.leg, next)
 
       index = order[done]
       wait_until(edit waypoints, observations[index].date(), model, observations)
@@ -139,9 +138,6 @@ fn wait_until(
     invariant is_chain(waypoints, model, observations)
     invariant identical(latest(waypoints).stage, latest(old waypoints).stage)
     invariant 0 <= (end - latest(waypoints).at).micros() < 1 << level
-    invariant every index: Int {
-      have_weighed(waypoints, index) == have_weighed(old waypoints, index)
-    }
 
     before = latest(waypoints)
     wait = before.stage.spans[level]

@@ -28,7 +28,6 @@ proof fn can_stay(
       ends_in(later, during, position, model, observations)
     }
   } by {
-    course.grows_as_history_does(history, later)
     filter.follows_stay(
       course.of(history),
       course.of(later),
@@ -67,7 +66,6 @@ proof fn has_jumped(
   require later.last_state() == model.states[during.situations[to].state]
   claim ends_in(later, during, to, model, observations)
 
-  course.grows_as_history_does(history, later)
   filter.follows_jump(
     course.of(history),
     course.of(later),

@@ -74,12 +74,6 @@ pub proof fn follows_stay(
     }
 
   claim bears_out(later, during, position, end, model, observations)
-
-  prove every each in observations {
-    later.keeps_to(each, start) and later.has_settled(each, start) == way.has_settled(each, start)
-  } by {
-    course.past_is_kept(way, later, each, start)
-  }
 }
 
 pub proof fn follows_jump(
@@ -103,13 +97,9 @@ pub proof fn follows_jump(
 
   prove every each in observations {
     later.keeps_to(each, start) and later.has_settled(each, start) == way.has_settled(each, start)
-  } by {
-    course.past_is_kept(way, later, each, start)
   }
 
   prove end - 1us == start and later.jumps_at(end)
-  prove during.leg.may_enter[during.situations[to].state]
-  prove every each in observations { later.keeps_to(each, end) }
   prove every index, each in observations {
     if each.is_debt()
         and each.start() < during.leg.end
@@ -156,11 +146,6 @@ pub proof fn follows_step(
   if after.step is :turned {
     follows_turn(later, before.stage, after.stage, from, to, after.at, model, observations)
   }
-
-  prove bears_out(later, after.stage, to, after.at, model, observations)
-  if after.step is :observed(index) {
-    prove before.survives(from, index, model, observations) and later.passes(observations[index])
-  }
 }
 
 // A debt that starts with a leg is owed, unless the course is already where that settles it.
@@ -180,10 +165,4 @@ proof fn follows_turn(
     after.takes_over(to, before.situations[from], model, observations)
   require observation.run_forward(observations)
   claim bears_out(way, after, to, now, model, observations)
-
-  prove every index, each in observations {
-    if after.leg.debts.has(index) {
-      after.situations[to].owed.has(index) or way.settles(each, now)
-    }
-  }
 }

@@ -83,13 +83,6 @@ proof fn stay_closed(
   } by {
     order_is_ignored(owed, observations, name, model.states[other], leg.end)
   }
-
-  prove every owed in before {
-    still_owed(still_owed(owed, observations, name, leg.end), observations, name, leg.end)
-      == still_owed(owed, observations, name, leg.end)
-  } by {
-    order_is_ignored(owed, observations, name, name, leg.end)
-  }
 }
 
 proof fn order_is_ignored(owed: [Int], observations: [Observation], a: Str, b: Str, at: Moment) {

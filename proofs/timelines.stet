@@ -179,6 +179,5 @@ proof fn earlier_are_explicable(
   claim are_explicable_before(model, observations, order[done])
 
   timeline = timeline_along(waypoints, model, observations)
-  prove every k in 0..done { timeline.agrees_with(observations[order[k]]) }
   prove timeline.obeys(model) and timeline.agrees_before(observations, order[done])
 }
