@@ -2,6 +2,7 @@
 // and dates tie. What's possible in them, and how likely, comes from listing every history.
 import histories { Observation, Posterior }
 import random { Rng }
+import ./machine { at_some_time, entered, throughout }
 import ./odds { is_plausible, path_of }
 import ./rules { expect_sound, times_of }
 import ./worlds { Path, World, moment, states }
@@ -115,6 +116,25 @@ fn Logbook.expect_right(self, draws: Int, edit rng: Rng) {
 test "any small logbook is refused or drawn from just as listing every history says" (seed: Int) {
   var rng = random.new(seed)
   random_logbook(edit rng).expect_right(500, edit rng)
+}
+
+test "the odds hold up over many draws, where legs differ only in which states they're about" {
+  var rng = random.new(1)
+  logbook = Logbook {
+    jumps: [[0, 2, 1], [1, 0, 1], [2, 2, 0]],
+    observations: each(
+      [throughout(["a", "b"], moment(0), moment(3)), throughout(["b", "c"], moment(3), moment(5))],
+      [
+        at_some_time(["a"], moment(0), moment(4)),
+        at_some_time(["b"], moment(0), moment(5)),
+        at_some_time(["a", "c"], moment(2), moment(5)),
+        throughout(["b", "c"], moment(3), moment(5)),
+        entered("c", moment(5)),
+      ],
+    ),
+  }
+
+  logbook.expect_right(20_000, edit rng)
 }
 
 test "possible and impossible logbooks are both common, and each gets the right verdict" {
