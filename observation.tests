@@ -88,7 +88,8 @@ test "the first visit to start while three others are open is named, by start an
   check(visits([(0, 9), (0, 9), (1, 2), (2, 3)]), states)
 }
 
-test "an observation's own fault is reported before an overlap" {
+test "the first observation in the list with a fault of its own is reported, before any overlap" {
+  expect check(visits([(9, 9), (0, 0)]), states) fails :ends_too_soon(0)
   expect check(visits([(0, 9), (0, 9), (0, 9), (0, 9), (9, 0)]), states) fails :ends_too_soon(4)
 }
 

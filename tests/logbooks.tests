@@ -123,7 +123,7 @@ test "the odds hold up over many draws, where legs differ only in which states t
   logbook = Logbook {
     jumps: [[0, 2, 1], [1, 0, 1], [2, 2, 0]],
     observations: each(
-      [throughout(["a", "b"], moment(0), moment(3)), throughout(["b", "c"], moment(3), moment(5))],
+      [throughout(["a", "b"], moment(0), moment(3)), throughout(["b", "c"], moment(3), moment(6))],
       [
         at_some_time(["a"], moment(0), moment(4)),
         at_some_time(["b"], moment(0), moment(5)),
