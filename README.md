@@ -35,11 +35,26 @@ fn main() {
 
 demo/main.stet draws the same week as timelines. Build it with `stet build demo/main.stet -o tmp/demo`, and run `tmp/demo`.
 
+## A logbook
+Observations can also be about a stretch of time, or an exact jump. They go in the same list, and a stretch starts at its `at`.
+
+```stet
+  friday = monday + 4 * day
+  logbook = Posterior(model, [
+    Observation { at: monday, seen: :certainly("working") },
+    // It ran without a breakdown until 14:05 on Friday, and broke just then.
+    Observation { at: monday, seen: :throughout(["working", "worn"], until: friday + 14h + 5m) },
+    Observation { at: friday + 14h + 5m, seen: :entered("broken") },
+    // It was worn at some time on Tuesday.
+    Observation { at: monday + day, seen: :at_some_time(["worn"], until: monday + 2 * day) },
+  ])
+```
+
 ## Calls
 | Call | What it does |
 |-|-|
 | `Model(states, rates)` | Checks a model, or fails with a `ModelError`. A jump is permitted only if it has a rate above 0. |
-| `Posterior(model, observations)` | Weighs observations, given in any order, or fails with an `EvidenceError`. `:impossible(index)` gives the position in your list of the earliest one that no history can explain. |
+| `Posterior(model, observations)` | Weighs observations, given in any order, or fails with an `EvidenceError`. `:impossible(index)` gives the position in your list of the first one that no history can explain, together with all those before it. For that, a `:throughout` is dated at its start and an `:at_some_time` at its end, and ties go by position. |
 | `posterior.draw(edit rng)` | Draws one `History`, with a `random.Rng` of yours. |
 | `Sample(posterior, count, seed)` | Draws `count` independent `histories`, which has to be at least 1. The same seed gives the same ones. |
 | `sample.ranges(percent)`, `sample.ranges_for(state, percent)` | Gives a `Range` of `time` and of `visits`, for every state or for one. A range has `min`, `low`, `median`, `high` and `max`, and at least `percent` of the histories lie from `low` to `high`. That's from 1 to 100, and 90 if it's left out. |
@@ -51,11 +66,18 @@ demo/main.stet draws the same week as timelines. Build it with `stet build demo/
 | `:one_of(["working", "worn"])` | It was in one of these. |
 | `:likelihoods([("working", 0.1), ("worn", 0.7)])` | How likely each state was to produce what was seen. Only the ratios matter, and **a state that's left out is ruled out.** |
 | `:nothing` | Nothing is known. Use it to make histories start earlier or end later. |
+| `:throughout(["working", "worn"], until: end)` | It was in these states for the whole stretch, though it may have jumped among them. |
+| `:at_some_time(["worn"], until: end)` | It was in one of these for at least one moment of the stretch. Being there at the start counts, and one visit can satisfy several. At most three of these stretches may include any one moment, or they're refused as `:too_many_open`. |
+| `:entered("broken")` | It jumped into this state, from another, at exactly that moment. A history's first stay isn't a jump. |
 
-Histories run from the earliest observation to the latest. All states are equally likely to begin with, so to give other starting odds, add them as `:likelihoods` at the earliest time. A stay includes its start but not its end, apart from the last, which includes both.
+A stretch includes its start but not its end, so "working throughout, until 14:05" agrees with "entered worn at 14:05". One that doesn't end later than it starts is refused as `:ends_too_soon`.
+
+Histories run from the earliest time that any observation gives to the latest. That period counts both ends of each stretch, and the microsecond before an entry. A stay includes its start but not its end, apart from the last, which includes both.
+
+All states are equally likely at the period's start, so to give other starting odds, add them as `:likelihoods` at that time. It follows that **an earlier start changes the later odds,** even if its observation says `:nothing`. Say that a mild case dies once a day, and a severe one 3 times. Given only the moment of death, 75% of histories are severe. Start them a day earlier, and 29% are, since a severe case seldom lasts that long.
 
 ## How it works, and its limits
-The states at the observations, and at a few points between them, are drawn by forward filtering and backward sampling. Each stretch that has jumps is then halved until every jump has its time. No draw is rejected, so rare evidence and very uneven rates cost nothing extra.
+The states at the observations, and at a few points between them, are drawn by forward filtering and backward sampling. Each gap that has jumps is then halved until every jump has its time. During a `:throughout`, the jumps out of its states are dropped. During an `:at_some_time`, each state has two copies, for whether or not the visit is still owed. No draw is rejected, so rare evidence and very uneven rates cost nothing extra.
 
 - Times are whole microseconds, as a Moment's are, and a history jumps at most once in each. So a state has to last for more than a microsecond on average, and one that lasts for only a few is visibly rounded. Evidence that needs two jumps in one microsecond is impossible.
 - A Duration holds about 36,000 years, and a Moment about 18,000 on each side of 1970. Stet's arithmetic stops at those limits, so a `per` or a date that has reached one is refused. Write a slower rate with a small `times`: 50 failures in a billion hours is `times: 50e-9, per: 1h`. For a jump that never happens, give no rate, since `per: forever` means about 31 years.
@@ -65,20 +87,32 @@ The states at the observations, and at a few points between them, are drawn by f
 
 On the machine that it was written on, a model of 200 states took about 3 seconds to make, and one of 500 took about 40. A history of a million jumps, 100,000 short histories, and 10 histories through 50,000 observations each took under a second (test/large.stet).
 
+### What stretches and entries cost
+Evidence without them costs about what it always did, and a seed gives the same histories. With them, `Posterior` has to do something like making a `Model`, once for each different combination of stretches that are open together. A combination that comes up again is reused, if it has the same states and the same visits may still be owed.
+
+| Kind | Time, for each combination | Measured |
+|-|-|-|
+| `:throughout` | At most as long as making the model, and less if it leaves out many states | 2 seconds, for 199 of 200 states |
+| `:at_some_time` | Each one that's open doubles the states, so it takes up to 8 times as long, and up to 4 times the memory | For 100 states, 1.5 seconds with one open, 8 with two, and 70 with three, which took 220 MB |
+| `:entered` | Little, as it only concerns one microsecond | 8 seconds, for 1,000 entries a day apart and 200 states |
+
+So large models suit few overlaps. With three open, 200 states would take about ten minutes. Small ones are quick, however rare the evidence. For three states, 100 histories of a year with a visit every day, whose chance is 10^-107, took a tenth of a second. Ten histories through 50,000 stretches and entries took just over a second.
+
 ## What's proved
 These hold for any model, observations and seed, with a `count` of 1 or more and a `percent` from 1 to 100. Any other `count` or `percent` panics in the code that passes it.
 
 **Each history that's drawn**
 - Each jump goes to a different state, has a rate above 0, and comes later than the one before.
 - At each observation's time, the history is in a state that the observation allows. For a certain observation, that's the state that was seen.
-- The stays run from the earliest observation to the latest, without gaps or overlaps.
+- It's in a `:throughout`'s states at every moment of its stretch, and in an `:at_some_time`'s at one moment or more. At an entry's moment it's in that state, and a microsecond earlier it's in another.
+- The stays run from the period's start to its end, without gaps or overlaps.
 - `time_in` and `visits_to` are the total length and the number of a state's stays. Over all the states, the times add up to exactly the period, and the visits to the number of stays.
 
 **Evidence**
-- If an observation is reported as impossible, it's the first: some history of the model agrees with all those before it, and none agrees with it as well. So unlikely evidence is never called impossible.
+- If an observation is reported as impossible, it's the first: some history of the model agrees with all those before it, and none agrees with it as well. That holds for any mix of kinds, with each observation taken whole. So unlikely evidence is never called impossible.
 - If evidence is accepted, some history agrees with all of it, and drawing one finishes without a panic.
 - Observations are refused as malformed just when they are, by the rules in NOTES.md. So are a model's states and rates, which may also be refused as too fast.
-- When input is refused as malformed, the state, rate or observation that's named does have that fault.
+- When input is refused as malformed, the state, rate or observation that's named does have that fault. For `:too_many_open`, it's the first that does, by start and then by position.
 
 **Ranges,** of both time and visits
 - They're of the sample's own histories, for the state that was asked for, and each of the five values is one that some history has.
@@ -94,6 +128,8 @@ Making a `Model`, a `Posterior` or a `Sample`, and asking for ranges, never pani
 
 ## What's only tested
 - That histories are drawn with the right odds. They're compared with a listing of every history in small worlds, and with textbook formulas for unbroken time, where a jump takes from seconds to thousands of years. Other tests use likelihoods from 10^-300 to 10^300, and check that the odds recover after extremely unlikely evidence.
-- That a seed repeats its histories, and that a sample's histories are drawn separately from each other and from another seed's.
+- That the odds are right with stretches and entries. They're compared with a listing of every history in small logbooks, and with exact shares and means for logbooks of a few days.
+- Which observation is named, if several have faults of their own.
+- That a seed repeats its histories, that it gives the same ones as before stretches and entries were added, and that a sample's histories are drawn separately from each other and from another seed's.
 - That the percentage is 90 if it's left out.
 - Which states are too fast, and the wording of the messages. The proofs alone would let any model be refused as too fast.

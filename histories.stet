@@ -1,5 +1,5 @@
 // Draws complete histories of a system that jumps between states, which are consistent with
-// occasional and possibly vague observations.
+// occasional and possibly vague observations, of moments or of stretches of time.
 
 pub module
 

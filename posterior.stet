@@ -14,7 +14,7 @@ pub type Posterior {
   claim filter.is_chain(@waypoints, @model, @observations)
     and filter.heeds_all(@waypoints, @observations)
 
-// The observations can be in any order. Those at the same moment are taken in the order given.
+// The observations can be in any order. Those with the same date are taken in the order given.
 pub fn Posterior.new(take model: Model, take observations: List<Observation>) -> Posterior
     fails EvidenceError {
   // Evidence that's well formed is accepted just if it can be explained. Otherwise the observation
