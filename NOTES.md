@@ -1,6 +1,6 @@
 # Open questions about the spec
-- **Which "at some time" is named, if several start together and make more than three?** A stretch includes its start, so each of them starts while the others are open, and the first by position is named. Of four that start together, that's the first. The alternative is to open them one at a time, and name the fourth.
-- **Does an entry one microsecond after the first Moment reach the first possible date?** An entry also counts the microsecond before it, so it does, and it's refused. The alternative is to accept it, and start its histories at the first Moment.
+- **May a revision replace a history that still fits?** It has to in two cases, where keeping it would break a rule below. If the new observation lengthens the period, no old history covers it (rule 3), so all are replaced, even for one that says nothing. If it gives likelihoods, keeping every history that they allow would ignore their odds (rule 5), so some in the less likely states are replaced.
+- **Should a revision by likelihoods keep still more?** It keeps as many as it can, given that the new histories are drawn from all the evidence, as the ticket asks. The alternative keeps more, by drawing the new ones only from the states that the note made likelier. The whole sample would have the right odds, but the new histories alone wouldn't.
 
 # Rules that must always hold
 1. A history only makes jumps that I permitted, each later than the one before.
@@ -9,6 +9,7 @@
 4. With any mix of evidence, I'm told the first observation that no history can explain. Possible evidence is never called impossible, however unlikely it is, and I can always draw histories from evidence that's accepted.
 5. Each history is drawn as often as my rates and all my evidence make it likely, short of the absurdly unlikely evidence that README.md warns of.
 6. The ranges of time and of visits describe the histories that I was given, at the percentage that I asked for.
+7. After a revision, any history whose position isn't reported as replaced is exactly the one that I had there before. The rules above hold for a revised sample too, with the new observation as part of my evidence.
 
 # Other rules
 - Time is whole microseconds. A history jumps at most once in each, with a chance of the rate times a microsecond.
@@ -18,7 +19,10 @@
 - A range is the middle 90% of the drawn histories, or another percentage that the caller chooses, together with the extremes and the median.
 - No input is refused for its size, or for being unlikely. Dates are Moments, which reach about 18,000 years on each side of 1970.
 - A model is refused if it has no states or lists one twice, or if a rate names an unknown state, jumps from a state to itself, repeats an earlier rate's jump, is negative or not finite, or has a `per` of 0 or less or of the longest Duration.
-- Observations are malformed if there are none, or if one reaches the first or last Moment, names an unknown state, gives a state two likelihoods or one that's negative or not finite, or has an end that isn't later than its start. The first such in the list is named. An empty list of states is well formed, but impossible.
-- If none has those faults, an "at some time" is malformed if it starts while three others are open. The first such is named, by start and then by position.
+- Observations are malformed if there are none, or if one reaches the first or last Moment, names an unknown state, gives a state two likelihoods or one that's negative or not finite, or has an end that isn't later than its start. An entry one microsecond after the first Moment reaches it. The first such in the list is named. An empty list of states is well formed, but impossible.
+- If none has those faults, an "at some time" is malformed if it starts while three others are open. The first such is named, by start and then by position, so of four that start together, it's the first.
 - Observations can be given in any order, and a malformed one is reported before an impossible one. The first impossible one is the first that no history can explain together with all those before it, taking each one whole. They're ordered by date and then by position, where a "throughout" is dated at its start, an "at some time" at its end, and an entry at its moment.
 - Evidence with no stretches or entries gives the same histories from a seed as it did before those were added.
+- A revision adds one observation at the end of a sample's list, and is refused just as that longer list would be. Otherwise it gives a sample of the same size, and the positions that were replaced, in rising order. The original is left as it was.
+- A revision keeps each history that covers the new observation's times and agrees with it. For likelihoods, it keeps such a history with a chance of its state's likelihood over the highest, among the states that all the evidence leaves possible at that moment. The other positions are drawn from all the evidence.
+- The same sample, observation and seed give the same revision. Any seed will do, even one that drew the sample or revised it before.
