@@ -6,11 +6,17 @@ import ./history { History }
 import ./model { Model }
 import ./observation { EvidenceError, Observation }
 
+// All that a posterior is made from.
+pub data Inputs { model: Model, observations: List<Observation> }
+
 pub type Posterior {
   pub readonly model: Model,
   pub readonly observations: List<Observation>,
+  // A copy of those two for samples to share, so that drawing one doesn't have to copy them.
+  internal readonly inputs: Frozen<Inputs>,
   waypoints: List<Waypoint>,
 }
+  claim identical(@inputs.model, @model) and identical(@inputs.observations, @observations)
   claim filter.is_chain(@waypoints, @model, @observations)
     and filter.heeds_all(@waypoints, @observations)
 
@@ -37,7 +43,8 @@ pub fn Posterior.new(take model: Model, take observations: List<Observation>) ->
 
   observation.check(observations, model.states)
   waypoints = filter.forward(model, observations)
-  Posterior { model, observations, waypoints }
+  inputs = Frozen.of(Inputs { model, observations })
+  Posterior { model, observations, inputs, waypoints }
 }
 
 // The earliest time that an observation gives, where every history starts.

@@ -3,16 +3,16 @@ part proofs/sample
 
 import random
 import ./history { History, UnknownState }
-import ./posterior { Posterior }
+import ./posterior { Inputs, Posterior }
 
 pub type HistoryCount = Int where it >= 1
 pub type Percent = Int where 1 <= it <= 100
 
 const default_percent = 90
 
-pub type Sample { states: Frozen<List<Text>>, pub readonly histories: List<History> }
+pub type Sample { inputs: Frozen<Inputs>, pub readonly histories: List<History> }
   where not histories.is_empty()
-  claim every history in @histories { history.states == @states }
+  claim every history in @histories { history.states == @inputs.model.states }
 
 // Each of these is a value that some history has. At least the percentage that was asked for lie
 // from `low` to `high`, and of two middle values, the median is the lower.
@@ -22,7 +22,7 @@ pub data StateRanges { state: Text, time: Range<Duration>, visits: Range<Int> }
 
 // Draws independent histories. A seed always gives the same ones, and a larger count adds to them.
 pub fn Sample.new(posterior: Posterior, count: HistoryCount, seed: Int) -> Sample {
-  claim result.histories.size == count and result.states == posterior.model.states
+  claim result.histories.size == count and identical(result.inputs, posterior.inputs)
   claim every history in result.histories { posterior.is_explained_by(history) }
   claim never panics except ["deep recursion"]
   claim terminates
@@ -33,23 +33,23 @@ pub fn Sample.new(posterior: Posterior, count: HistoryCount, seed: Int) -> Sampl
     histories.push(posterior.draw(edit rng))
   }
 
-  Sample { states: posterior.model.states, histories }
+  Sample { inputs: posterior.inputs, histories }
 }
 
 // Returns the ranges for each state, in the model's order.
 pub fn Sample.ranges(self, percent: Percent = default_percent) -> List<StateRanges> {
-  claim result.size == @states.size
-  claim every i, each in result { each.describes(@histories, @states[i], percent) }
+  claim result.size == @inputs.model.states.size
+  claim every i, each in result { each.describes(@histories, @inputs.model.states[i], percent) }
   claim never panics
 
-  @states.map(state => @ranges_for(state, percent) catch _ {
+  @inputs.model.states.map(state => @ranges_for(state, percent) catch _ {
     panic("it's one of the model's states")
   })
 }
 
 pub fn Sample.ranges_for(self, state: Str, percent: Percent = default_percent) -> StateRanges
     fails UnknownState {
-  claim succeeds == @states.has(state)
+  claim succeeds == @inputs.model.states.has(state)
   claim if succeeds { result.describes(@histories, state, percent) }
   claim never panics
 
