@@ -10,6 +10,9 @@ pub data Stay { state: Text, start: Moment, end: Moment }
 
 pub fn Stay.length(self) -> Duration { @end - @start }
 
+// Whether it has a moment in a stretch, which includes its start but not its end.
+fn Stay.overlaps(self, start: Moment, end: Moment) -> Bool { @start < end and start < @end }
+
 pub type History { internal readonly states: Frozen<List<Text>>, pub readonly stays: List<Stay> }
   claim @stays.size > 0 and every stay in @stays { stay.start <= stay.end }
   // Jumps come at increasing times, and the stays have no gaps or overlaps.
@@ -72,6 +75,22 @@ pub fn History.visits_to(self, state: Str) -> Int fails UnknownState {
 
   if not @states.has(state) { fail UnknownState { name: state } }
   @stays.count(stay => stay.state == state)
+}
+
+// Whether it covers all of an observation's times, and agrees with it.
+internal fn History.fits(self, observation: Observation) -> Bool {
+  if observation.start() < @start() or @end() < observation.end() { return false }
+
+  at = observation.at
+  match observation.seen {
+    :throughout(names, until) =>
+      @stays.all(stay => not stay.overlaps(at, until) or names.has(stay.state))
+    :at_some_time(names, until) =>
+      @stays.any(stay => stay.overlaps(at, until) and names.has(stay.state))
+    :entered(name) => @state_at(at) == name and @state_at(at - 1us) != name
+    :certainly(_) | :one_of(_) | :likelihoods(_) | :nothing =>
+      @state_at(at) is some(state) and observation.seen.allows(state)
+  }
 }
 
 // No time or visit is lost or counted twice, where the totals are those that `time_in` and
