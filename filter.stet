@@ -194,6 +194,33 @@ fn observe(
   true
 }
 
+// The states that are possible when the observation at a position is weighed. A belief only takes
+// account of the steps so far, so this works back from the end, to leave out the dead ends.
+pub fn possible_states(waypoints: [Waypoint], index: Int) -> List<Int> {
+  weighed = waypoints.find_where(each => each.step == :observed(index)) else panic("they all are")
+  var situations = latest(waypoints).possible_situations()
+  for number in reverse weighed + 1..waypoints.size {
+    (before, after) = (waypoints[number - 1], waypoints[number])
+    match after.step {
+      :waited(level) => {
+        moves = after.stage.spans[level].moves
+        situations = before.possible_situations().filter(from => {
+          situations.any(to => from == to or moves[from][to].is_possible())
+        })
+      }
+      :turned => situations = situations.filter_map(to => after.stage.origins[to])
+      :started | :observed(_) => {}
+    }
+  }
+
+  situations.map(position => waypoints[weighed].stage.situations[position].state)
+}
+
+fn Waypoint.possible_situations(self) -> List<Int> {
+  positions = List.filled_by(@belief.size, position => position)
+  positions.filter(position => @belief[position].is_possible())
+}
+
 // These are the terms of the claims.
 
 pub spec fn Waypoint.may_be_in(self, position: Int) -> Bool {

@@ -1,6 +1,7 @@
 // The histories that a model and some observations leave possible, and how likely each one is.
 import random { Rng }
 import ./drawing
+import ./engine/weight { Weight }
 import ./filter { Waypoint }
 import ./history { History }
 import ./model { Model }
@@ -72,6 +73,15 @@ pub fn Posterior.draw(self, edit rng: Rng) -> History {
   claim terminates
 
   drawing.draw(edit rng, @model, @observations, @waypoints)
+}
+
+// The highest likelihood that the observation at a position gives to any history that's possible.
+internal fn Posterior.highest_likelihood(self, index: Int) -> Weight {
+  require 0 <= index < @observations.size
+
+  seen = @observations[index].seen
+  states = filter.possible_states(@waypoints, index)
+  weight.largest(states.size, option => seen.likelihood(@model.states[states[option]]))
 }
 
 // The rules for a drawn history. That its stays have no gaps or overlaps is a claim of its type.

@@ -47,6 +47,11 @@ pub fn total(count: Int, weight_of: fn(Int) -> Weight) -> Weight {
   if largest is some(scale) { :log(scale + multiple.ln()) } else { :zero }
 }
 
+// The largest weight of the options from 0 to count - 1.
+pub fn largest(count: Int, weight_of: fn(Int) -> Weight) -> Weight {
+  if likeliest(count, weight_of) is some(option) { weight_of(option) } else { :zero }
+}
+
 // Picks one of the options from 0 to count - 1, each as often as its share of `sum`, which is their
 // total. It only looks at the options up to the one that it picks, so put the likeliest first.
 pub fn pick(edit rng: Rng, count: Int, sum: Weight, weight_of: fn(Int) -> Weight) -> Int {
