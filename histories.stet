@@ -24,6 +24,7 @@ pub type Stay = history.Stay
 pub type UnknownState = history.UnknownState
 
 pub type Sample = sample.Sample
+pub type Revision = sample.Revision
 pub type HistoryCount = sample.HistoryCount
 pub type Percent = sample.Percent
 pub type StateRanges = sample.StateRanges

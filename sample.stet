@@ -1,8 +1,10 @@
 // Many histories, and the ranges of what they do in each state.
 part proofs/sample
 
-import random
+import random { Rng }
+import ./engine/weight { Weight }
 import ./history { History, UnknownState }
+import ./observation { EvidenceError, Observation }
 import ./posterior { Inputs, Posterior }
 
 pub type HistoryCount = Int where it >= 1
@@ -13,6 +15,9 @@ const default_percent = 90
 pub type Sample { inputs: Frozen<Inputs>, pub readonly histories: List<History> }
   where not histories.is_empty()
   claim every history in @histories { history.states == @inputs.model.states }
+
+// The positions that have new histories are in rising order.
+pub data Revision { sample: Sample, replaced: List<Int> }
 
 // Each of these is a value that some history has. At least the percentage that was asked for lie
 // from `low` to `high`, and of two middle values, the median is the lower.
@@ -34,6 +39,42 @@ pub fn Sample.new(posterior: Posterior, count: HistoryCount, seed: Int) -> Sampl
   }
 
   Sample { inputs: posterior.inputs, histories }
+}
+
+// Adds an observation to the end of this sample's list, and keeps the histories that it can. The
+// others are replaced by ones that are drawn from all the evidence.
+pub fn Sample.revise(self, note: Observation, seed: Int) -> Revision fails EvidenceError {
+  index = @inputs.observations.size
+  posterior = Posterior(@inputs.model, @inputs.observations + [note])
+  highest = posterior.highest_likelihood(index)
+
+  // The caller's seed may have drawn or revised these histories already, and reusing its numbers
+  // would skew the odds. So each revision in a series takes a seed from a stream of its own.
+  var seeds = random.stream(seed, -index)
+  own_seed = seeds.next()
+
+  var histories = List<History>(), replaced = List<Int>()
+  for position, history in @histories {
+    var rng = random.stream(own_seed, position)
+    if is_kept(edit rng, history, note, highest) {
+      histories.push(history)
+    } else {
+      histories.push(posterior.draw(edit rng))
+      replaced.push(position)
+    }
+  }
+
+  Revision { sample: Sample { inputs: posterior.inputs, histories }, replaced }
+}
+
+// The histories that are kept have the right odds only if each one's chance is in proportion to its
+// likelihood. The most are kept if that chance is 1 for the highest.
+fn is_kept(edit rng: Rng, history: History, note: Observation, highest: Weight) -> Bool {
+  if not history.fits(note) { return false }
+  if note.seen is not :likelihoods(_) { return true }
+
+  state = history.state_at(note.at) else panic("it fits, so it covers that time")
+  note.seen.likelihood(state).share_of(highest).happens(edit rng)
 }
 
 // Returns the ranges for each state, in the model's order.

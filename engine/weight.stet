@@ -24,6 +24,9 @@ pub fn Weight.share_of(self, sum: Weight) -> Weight {
   if self is :log(a) and sum is :log(b) { :log(a - b) } else { :zero }
 }
 
+// Returns true with this weight as its chance.
+pub fn Weight.happens(self, edit rng: Rng) -> Bool { self is :log(log) and rng.chance(log.exp()) }
+
 // Adds up the weights of the options from 0 to count - 1.
 pub fn total(count: Int, weight_of: fn(Int) -> Weight) -> Weight {
   claim result.is_possible() == any option in 0..count { weight_of(option).is_possible() }
