@@ -1,6 +1,6 @@
 // Small worlds with every kind of evidence, crowded into so few microseconds that stretches overlap
 // and dates tie. What's possible in them, and how likely, comes from listing every history.
-import histories { Observation, Posterior }
+import histories { History, Observation, Posterior, Sample }
 import random { Rng }
 import ./machine { at_some_time, entered, throughout }
 import ./odds { is_plausible, path_of }
@@ -100,15 +100,9 @@ fn Logbook.expect_right(self, draws: Int, edit rng: Rng) {
     :explained(paths) => {
       posterior = Posterior(model, @observations)
       expect_sound(posterior.draw(edit rng), posterior)
-      var counts = Map<List<Int>, Int>()
-      for _ in 0..draws { counts.increment(path_of(posterior.draw(edit rng), 1us)) }
-
-      sum = paths.sum(path => path.weight)
-      for path in paths {
-        expect is_plausible(counts.swap_remove(path.states) else 0, F64(draws) * path.weight / sum)
-      }
-
-      expect counts.is_empty()  // Nothing was drawn that isn't an explanation.
+      var drawn = List<History>()
+      for _ in 0..draws { drawn.push(posterior.draw(edit rng)) }
+      expect_odds(drawn, paths)
     }
   }
 }
@@ -146,4 +140,110 @@ test "possible and impossible logbooks are both common, and each gets the right 
   }
 
   expect 125 <= possible <= 375
+}
+
+// Checks that some histories are just the listed paths, each about as often as it should be.
+fn expect_odds(drawn: [History], paths: [Path]) {
+  var counts = Map<List<Int>, Int>()
+  for history in drawn { counts.increment(path_of(history, 1us)) }
+
+  sum = paths.sum(path => path.weight)
+  for path in paths {
+    expect is_plausible(counts.swap_remove(path.states) else 0, F64(drawn.size) * path.weight / sum)
+  }
+
+  expect counts.is_empty()  // Nothing was drawn that isn't an explanation.
+}
+
+// Revises a sample of all but the last observation by that one. Returns none if it's refused.
+fn Logbook.expect_revises(self, sample: Sample, seed: Int) -> Sample? {
+  note = @observations[@observations.size - 1]
+  verdict = @verdict()
+  if verdict is :impossible(index) { expect sample.revise(note, seed) fails :impossible(index) }
+  if verdict is :too_many_open(index) {
+    expect sample.revise(note, seed) fails :too_many_open(index)
+  }
+
+  :explained(paths) = verdict else return none
+  revision = sample.revise(note, seed)
+  expect revision.sample.histories.size == sample.histories.size
+  expect_odds(revision.sample.histories, paths)
+  if not revision.replaced.is_empty() {
+    expect_odds(revision.replaced.map(position => revision.sample.histories[position]), paths)
+  }
+
+  // Keeping a history with any higher chance than this would skew the odds.
+  (first, last) = (@world().start(), @world().end())
+  highest = paths.map(path => likelihood(path, first, note)).max() else panic("there are some")
+  replaced = Set.of(revision.replaced)
+  for position, history in sample.histories {
+    path = Path { states: path_of(history, 1us), weight: 1.0 }
+    is_whole = history.start() == moment(first) and history.end() == moment(last)
+    chance = if is_whole { likelihood(path, first, note) / highest } else { 0.0 }
+    if replaced.has(position) {
+      expect chance < 1.0
+    } else {
+      expect chance > 0.0 and revision.sample.histories[position] == history
+    }
+  }
+
+  revision.sample
+}
+
+// Draws a sample from the first few observations, and adds the others one at a time. Every step has
+// the same seed, which is the hardest case for the odds.
+fn Logbook.expect_revisions(self, known: Int, count: Int, seed: Int) {
+  var sample = Sample(Posterior(@world().model(), copy @observations[..known]), count, seed)
+  for size in known + 1..=@observations.size {
+    longer = Logbook { ..self, observations: copy @observations[..size] }
+    sample = longer.expect_revises(sample, seed) else return
+  }
+}
+
+test "any small logbook is revised, note by note, just as listing every history says" (seed: Int) {
+  var rng = random.new(seed)
+  logbook = random_logbook(edit rng)
+  opening = Observation { at: moment(rng.below(2)), seen: :nothing }
+  closing = Observation { at: moment(last_tick - rng.below(2)), seen: :nothing }
+  Logbook { ..logbook, observations: [opening, closing] + logbook.observations }.expect_revisions(
+    2,
+    300,
+    seed,
+  )
+}
+
+fn hint(tick: Int, odds: [F64]) -> Observation {
+  Observation { at: moment(tick), seen: :likelihoods(List.filled_by(3, i => (states[i], odds[i]))) }
+}
+
+test "a late hint keeps all that it can, whichever states a small logbook leaves possible" {
+  var rng = random.new(1)
+  for seed in 0..300 {
+    logbook = random_logbook(edit rng)
+    if logbook.verdict() is not :explained(_) { continue }
+    var odds = [1.0, 3.0, 9.0]
+    rng.shuffle(edit odds)
+    note = hint(rng.between(logbook.world().start(), logbook.world().end()), odds)
+    Logbook { ..logbook, observations: logbook.observations + [note] }.expect_revisions(
+      logbook.observations.size,
+      50,
+      seed,
+    )
+  }
+}
+
+test "the odds hold up over many histories, through revisions that all reuse the sample's seed" {
+  Logbook {
+    jumps: [[0, 2, 1], [1, 0, 1], [2, 2, 0]],
+    observations: [
+      hint(0, [1.0, 1.0, 1.0]),
+      hint(3, [1.0, 1.0, 1.0]),
+      hint(3, [1.0, 2.0, 4.0]),
+      hint(3, [1.0, 2.0, 4.0]),
+      at_some_time(["a"], moment(0), moment(3)),
+      throughout(["a", "c"], moment(1), moment(3)),
+      hint(1, [1.0, 9.0, 2.0]),
+      entered("c", moment(2)),
+    ],
+  }.expect_revisions(2, 20_000, 1)
 }
