@@ -196,11 +196,23 @@ fn observe(
 
 // The states that are possible when the observation at a position is weighed. A belief only takes
 // account of the steps so far, so this works back from the end, to leave out the dead ends.
-pub fn possible_states(waypoints: [Waypoint], index: Int) -> List<Int> {
+pub fn possible_states(
+  waypoints: [Waypoint],
+  index: Int,
+  model: Model,
+  observations: [Observation],
+) -> List<Int> {
+  proved require is_chain(waypoints, model, observations) and have_weighed(waypoints, index)
+  claim every state in result { 0 <= state < model.states.size }
+  claim never panics
+
   weighed = waypoints.find_where(each => each.step == :observed(index)) else panic("they all are")
   var situations = latest(waypoints).possible_situations()
   for number in reverse weighed + 1..waypoints.size {
+    invariant every each in situations { waypoints[number - 1].may_be_in(each) }
+
     (before, after) = (waypoints[number - 1], waypoints[number])
+    prove after.comes_after(before, model, observations)
     match after.step {
       :waited(level) => {
         moves = after.stage.spans[level].moves
@@ -217,6 +229,8 @@ pub fn possible_states(waypoints: [Waypoint], index: Int) -> List<Int> {
 }
 
 fn Waypoint.possible_situations(self) -> List<Int> {
+  claim every position in result { @may_be_in(position) }
+
   positions = List.filled_by(@belief.size, position => position)
   positions.filter(position => @belief[position].is_possible())
 }

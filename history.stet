@@ -79,6 +79,9 @@ pub fn History.visits_to(self, state: Str) -> Int fails UnknownState {
 
 // Whether it covers all of an observation's times, and agrees with it.
 internal fn History.fits(self, observation: Observation) -> Bool {
+  proved require observation.is_well_formed(@states)
+  claim result == (@takes_in(observation) and @agrees_with(observation))
+
   if observation.start() < @start() or @end() < observation.end() { return false }
 
   at = observation.at
@@ -171,6 +174,11 @@ pub spec fn History.follows(self, rates: [Rate]) -> Bool {
 // Whether a model could produce this history.
 pub spec fn History.obeys(self, rules: Model) -> Bool {
   @follows(rules.rates) and every stay in @stays { rules.states.has(stay.state) }
+}
+
+// Whether all of an observation's times are in its period.
+pub spec fn History.takes_in(self, observation: Observation) -> Bool {
+  @start() <= observation.start() and observation.end() <= @end()
 }
 
 // Whether it agrees with the observation at a position, and with all that come before that one.

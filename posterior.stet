@@ -78,17 +78,22 @@ pub fn Posterior.draw(self, edit rng: Rng) -> History {
 // The highest likelihood that the observation at a position gives to any history that's possible.
 internal fn Posterior.highest_likelihood(self, index: Int) -> Weight {
   require 0 <= index < @observations.size
+  claim never panics
 
   seen = @observations[index].seen
-  states = filter.possible_states(@waypoints, index)
+  states = filter.possible_states(@waypoints, index, @model, @observations)
   weight.largest(states.size, option => seen.likelihood(@model.states[states[option]]))
 }
 
 // The rules for a drawn history. That its stays have no gaps or overlaps is a claim of its type.
-pub spec fn Posterior.is_explained_by(self, history: History) -> Bool {
+pub spec fn Inputs.are_explained_by(self, history: History) -> Bool {
   history.states == @model.states
     and history.obeys(@model)
     and (every observation in @observations { history.agrees_with(observation) })
-    and (any observation in @observations { observation.start() == history.start() })
-    and (any observation in @observations { observation.end() == history.end() })
+    and observation.is_start(history.start(), @observations)
+    and observation.is_end(history.end(), @observations)
+}
+
+pub spec fn Posterior.is_explained_by(self, history: History) -> Bool {
+  @inputs.are_explained_by(history)
 }
