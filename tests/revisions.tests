@@ -145,6 +145,18 @@ test "likelihoods keep every history in the likeliest state, and their share of 
   expect_percent(positions_where(revision.sample, each => each.state_at(day(2)) == "worn"), 82.2)
 }
 
+test "a history's chance of being kept is its likelihood over the highest, at any scale" {
+  scale = each(1e-300, 1.0, 1e300)
+  odds: List<(Text, F64)> = [("working", 0.2 * scale), ("worn", scale), ("broken", scale)]
+
+  start = Observation { at: day(0), seen: :nothing }
+  sample = Sample(Posterior(repairable(), [start]), 3 * count, 1)
+  replaced = Set.of(sample.revise(Observation { ..start, seen: :likelihoods(odds) }, 2).replaced)
+  working = positions_where(sample, history => history.state_at(day(0)) == "working")
+  kept = F64(working.count(position => not replaced.has(position))) / F64(working.size)
+  expect (kept - 0.2).abs() < 0.016  // This is four standard errors.
+}
+
 test "likelihoods that are equal for all the possible states replace nothing" {
   tiny = each(1e-300, 0.5)
   note = each(
