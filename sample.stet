@@ -83,7 +83,7 @@ pub fn Sample.revise(self, note: Observation, seed: Int) -> Revision fails Evide
   claim terminates
 
   index = @inputs.observations.size
-  posterior = Posterior(@inputs.model, @inputs.observations + [note])
+  posterior = Posterior(copy @inputs.model, copy @inputs.observations + [note])
   highest = posterior.highest_likelihood(index)
 
   // The caller's seed may have drawn or revised these histories already, and reusing its numbers

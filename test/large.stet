@@ -10,6 +10,10 @@ fn main() {
   timed("50,000 stretches and entries, 10 histories", long_logbook)
   timed("100,000 notes of one stretch and one entry", repeated_notes)
   timed("30 states with three visits open, 100 histories", open_visits)
+  timed("100,000 histories, revised by a hint", revise_many_histories)
+  timed("50,000 observations, 10 histories, revised", revise_many_observations)
+  timed("one history of a million jumps, revised", revise_many_jumps)
+  timed("100 histories, revised 1,000 times", many_revisions)
 }
 
 fn timed<E>(title: Str, run: fn() fails E) {
@@ -138,5 +142,45 @@ fn open_visits() {
   sample = Sample(Posterior(queue(30), logbook), 100, 1)
   for length in lengths {
     insist(sample.ranges_for(length).time.min > 0s, "each visit")
+  }
+}
+
+fn hint(on: F64, off: F64, after: Duration) -> Observation {
+  Observation { at: Moment.epoch() + after, seen: :likelihoods([("on", on), ("off", off)]) }
+}
+
+fn revise_many_histories() {
+  sample = Sample(Posterior(switch(24h), [saw("on", 0s), saw("off", 96h)]), 100_000, 1)
+  revision = sample.revise(hint(3.0, 1.0, 48h), 1)
+
+  // Half were off, by symmetry, and a third of those are kept. The standard deviations are
+  // under 150.
+  insist((revision.replaced.size - 33_333).abs() < 600, "a third to be replaced")
+  on = revision.sample.histories.count(history => history.state_at(Moment.epoch() + 48h) == "on")
+  insist((on - 75_000).abs() < 600, "odds of three to one")
+}
+
+// The hint is about the first hours, so all the later evidence has a say in what's possible then.
+fn revise_many_observations() {
+  states = ["on", "off"]
+  observations = List.filled_by(50_000, hour => saw(states[hour / 3 % 2], hour * 1h))
+  sample = Sample(Posterior(switch(5h), observations), 10, 1)
+  insist(sample.revise(hint(1.0, 9.0, 1h), 2).replaced.is_empty(), "a known state to outweigh it")
+}
+
+fn revise_many_jumps() {
+  end = 1_000_000 * 1s
+  sample = Sample(Posterior(switch(1s), [saw("on", 0s), saw("off", end)]), 1, 1)
+  revision = sample.revise(throughout(["on", "off"], 0s, end), 2)
+  insist(revision.replaced.is_empty(), "the history to be kept")
+}
+
+fn many_revisions() {
+  var sample = Sample(Posterior(switch(5h), [saw("on", 0s), saw("off", 1_001 * 1h)]), 100, 1)
+  for hour in 1..=1_000 { sample = sample.revise(saw("on", hour * 1h), 1).sample }
+  for history in sample.histories {
+    for hour in 1..=1_000 {
+      insist(history.state_at(Moment.epoch() + hour * 1h) == "on", "every note to count")
+    }
   }
 }
