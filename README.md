@@ -50,6 +50,24 @@ Observations can also be about a stretch of time, or an exact jump. They go in t
   ])
 ```
 
+## A late note
+If a note turns up after you've drawn a sample, revise the sample. Where it can, that keeps a history unchanged and at its position, so you only have to look again at the ones that were replaced.
+
+```stet
+  late = Observation { at: monday + 3 * day, seen: :certainly("worn") }
+  revision = sample.revise(late, seed: 2)
+  for position in revision.replaced {
+    history = revision.sample.histories[position]
+    Console.print("history {position} is new, and broken for {history.time_in("broken")}")
+  }
+```
+
+The new histories are drawn from all the evidence, and the revised sample has the same odds as a fresh one. It can be revised in turn, and the original is left as it was. Any seed will do, even one that you've used already.
+
+A history that agrees with the note is kept, with two exceptions:
+- **A note that lengthens the period replaces every history,** even if it says `:nothing`, since none of them covers the new period. An entry at the very start does that too, by a microsecond. If you expect such notes, draw the sample with `:nothing` at the latest time that you'll need, and at the earliest, though an earlier start changes the odds (see below).
+- **`:likelihoods` replace some of the histories in the less likely states,** or those would be too common. With 0.1 for working and 0.7 for worn, all the worn ones are kept, and one in seven of the working ones. The comparison is with the likeliest state that all the evidence leaves possible at that moment.
+
 ## Calls
 | Call | What it does |
 |-|-|
@@ -57,6 +75,7 @@ Observations can also be about a stretch of time, or an exact jump. They go in t
 | `Posterior(model, observations)` | Weighs observations, given in any order, or fails with an `EvidenceError`. `:impossible(index)` gives the position in your list of the first one that no history can explain, together with all those before it. For that, a `:throughout` is dated at its start and an `:at_some_time` at its end, and ties go by position. |
 | `posterior.draw(edit rng)` | Draws one `History`, with a `random.Rng` of yours. |
 | `Sample(posterior, count, seed)` | Draws `count` independent `histories`, which has to be at least 1. The same seed gives the same ones. |
+| `sample.revise(observation, seed)` | Adds an observation at the end of the sample's list, and gives a `Revision`, which has a `sample` of the same size and the positions that were `replaced`, in rising order. It fails as a `Posterior` of that longer list would. The same sample, observation and seed give the same revision. |
 | `sample.ranges(percent)`, `sample.ranges_for(state, percent)` | Gives a `Range` of `time` and of `visits`, for every state or for one. A range has `min`, `low`, `median`, `high` and `max`, and at least `percent` of the histories lie from `low` to `high`. That's from 1 to 100, and 90 if it's left out. |
 | `history.stays`, `state_at(moment)`, `time_in(state)`, `visits_to(state)` | Reads a history. Its first stay counts as a visit. A misspelled state fails with `UnknownState`. |
 
@@ -84,6 +103,7 @@ The states at the observations, and at a few points between them, are drawn by f
 - Odds are kept as logarithms, so unlikely evidence never rounds to impossible. But the odds of each choice are only good to about the logarithm's size times 10^-16, which starts to show once a state has had to outlast 10^12 of its mean stays.
 - A history holds every jump, at about 60 bytes each, and a `Sample` holds every history. So 1,000 histories of two jumps an hour for ten years take 10 GB. `posterior.draw` lets you keep one at a time.
 - Making a `Model` takes time in proportion to the cube of its number of states, so make one and reuse it.
+- A revision weighs all the evidence again, so it takes about as long as making a `Posterior` and drawing the new histories. It holds its own copy of those that it keeps.
 
 On the machine that it was written on, a model of 200 states took about 3 seconds to make, and one of 500 took about 40. A history of a million jumps, 100,000 short histories, and 10 histories through 50,000 observations each took under a second (test/large.stet).
 
@@ -114,12 +134,18 @@ These hold for any model, observations and seed, with a `count` of 1 or more and
 - Observations are refused as malformed just when they are, by the rules in NOTES.md. So are a model's states and rates, which may also be refused as too fast.
 - When input is refused as malformed, the state, rate or observation that's named does have that fault. For `:too_many_open`, it's the first that does, by start and then by position.
 
+**A revision**
+- It has as many histories as the original, and each whose position isn't reported as replaced is exactly the one that was there. The reported positions are the sample's own, in rising order.
+- All that's said above of a history holds for each of them, kept or new, with the new observation and all the earlier ones. That's so after any number of revisions.
+- Unless the observation gives likelihoods, a position is reported just if its history doesn't cover the observation's times or doesn't agree with it.
+- All that's said above of evidence holds for its refusals, of the list with the new observation at its end.
+
 **Ranges,** of both time and visits
 - They're of the sample's own histories, for the state that was asked for, and each of the five values is one that some history has.
 - `min` and `max` are the extremes, and `median` is the middle value, or the lower of two.
 - At least `percent` of the histories lie from `low` to `high`. Each end leaves out as many as it can, up to half of the remaining percentage.
 
-Making a `Model`, a `Posterior` or a `Sample`, and asking for ranges, never panics either.
+Making a `Model`, a `Posterior` or a `Sample`, revising one, and asking for ranges, never panics either.
 
 ### Where the proofs stop
 - They're about what's possible, and say nothing of how likely it is.
@@ -129,6 +155,9 @@ Making a `Model`, a `Posterior` or a `Sample`, and asking for ranges, never pani
 ## What's only tested
 - That histories are drawn with the right odds. They're compared with a listing of every history in small worlds, and with textbook formulas for unbroken time, where a jump takes from seconds to thousands of years. Other tests use likelihoods from 10^-300 to 10^300, and check that the odds recover after extremely unlikely evidence.
 - That the odds are right with stretches and entries. They're compared with a listing of every history in small logbooks, and with exact shares and means for logbooks of a few days.
+- That a revised sample has the right odds, as do its new histories alone, even if a seed is reused. They're compared with a listing of every history in small logbooks, and with exact shares.
+- Which histories likelihoods keep, of those that they allow. The proofs alone would let them keep all, or none.
+- That a seed repeats its revision.
 - Which observation is named, if several have faults of their own.
 - That a seed repeats its histories, that it gives the same ones as before stretches and entries were added, and that a sample's histories are drawn separately from each other and from another seed's.
 - That the percentage is 90 if it's left out.
