@@ -129,28 +129,29 @@ These hold for any model, observations and seed, with a `count` of 1 or more and
 - `time_in` and `visits_to` are the total length and the number of a state's stays. Over all the states, the times add up to exactly the period, and the visits to the number of stays.
 
 **Evidence**
-- If an observation is reported as impossible, it's the first: some history of the model agrees with all those before it, and none agrees with it as well. That holds for any mix of kinds, with each observation taken whole. So unlikely evidence is never called impossible.
+- Evidence that some history can explain is never called impossible, however unlikely it is.
+- An observation that's reported as impossible is the first, in the order given under Calls. Some history agrees with all those before it, but none of those histories agrees with it too. An earlier stretch counts in full, even if it ends later.
 - If evidence is accepted, some history agrees with all of it, and drawing one finishes without a panic.
-- Observations are refused as malformed just when they are, by the rules in NOTES.md. So are a model's states and rates, which may also be refused as too fast.
+- Models and observations that NOTES.md calls malformed are always refused, and no others are refused as malformed. A well-formed model may still be refused as too fast.
 - When input is refused as malformed, the state, rate or observation that's named does have that fault. For `:too_many_open`, it's the first that does, by start and then by position.
 
 **A revision**
-- It has as many histories as the original, and each whose position isn't reported as replaced is exactly the one that was there. The reported positions are the sample's own, in rising order.
-- All that's said above of a history holds for each of them, kept or new, with the new observation and all the earlier ones. That's so after any number of revisions.
-- Unless the observation gives likelihoods, a position is reported just if its history doesn't cover the observation's times or doesn't agree with it.
-- All that's said above of evidence holds for its refusals, of the list with the new observation at its end.
+- It has as many histories as the original, and each whose position isn't reported as replaced is exactly the one that was there. The reported positions are all in the sample, and in rising order.
+- Every history, kept or new, follows the rules above for a drawn history, and so agrees with the new observation and all the earlier ones. That's so after any number of revisions.
+- A history is replaced if it disagrees with the new observation, or doesn't cover its times. All the others are kept, unless the observation gives likelihoods.
+- A revision is accepted or refused by the rules above for evidence, with the new observation at the end of the list.
 
 **Ranges,** of both time and visits
 - They're of the sample's own histories, for the state that was asked for, and each of the five values is one that some history has.
 - `min` and `max` are the extremes, and `median` is the middle value, or the lower of two.
-- At least `percent` of the histories lie from `low` to `high`. Each end leaves out as many as it can, up to half of the remaining percentage.
+- At least `percent` of the histories lie from `low` to `high`. Each end leaves out as many as it can, up to half of the rest. So at 90, at most 5% lie below `low`, and at most 5% above `high`.
 
-Making a `Model`, a `Posterior` or a `Sample`, revising one, and asking for ranges, never panics either.
+**None of these panics:** making a `Model`, a `Posterior` or a `Sample`, revising a sample, or asking for ranges.
 
 ### Where the proofs stop
 - They're about what's possible, and say nothing of how likely it is.
-- Their histories jump at most once in a microsecond. Where they say that some history exists, it's written out as a state for each microsecond (timeline.stet), and may be too long to draw.
-- They don't cover running out of memory, or of stack. Filling in jumps recurses at most 61 calls deep.
+- They only count histories that jump at most once in a microsecond, so evidence that needs faster jumps is impossible.
+- They don't cover how long a call takes, or running out of memory or stack. Evidence can be accepted though its histories have too many jumps to hold. Filling in jumps recurses at most 61 calls deep.
 
 ## What's only tested
 - That histories are drawn with the right odds. They're compared with a listing of every history in small worlds, and with textbook formulas for unbroken time, where a jump takes from seconds to thousands of years. Other tests use likelihoods from 10^-300 to 10^300, and check that the odds recover after extremely unlikely evidence.
