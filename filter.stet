@@ -338,7 +338,8 @@ pub spec fn is_chain(waypoints: [Waypoint], model: Model, observations: [Observa
 }
 
 pub spec fn have_weighed(waypoints: [Waypoint], index: Int) -> Bool {
-  any waypoint in waypoints { waypoint.step == :observed(index) }
+  // A proof's number may be too large to make a Step from, so this takes the step apart.
+  any waypoint in waypoints { waypoint.step is :observed(weighed) and weighed == index }
 }
 
 // Whether the waypoints reach the end of the period, and weigh every observation.

@@ -86,6 +86,8 @@ proof fn stay_closed(
 }
 
 proof fn order_is_ignored(owed: [Int], observations: [Observation], a: Str, b: Str, at: Moment) {
+  // A proof's text has no limit, but these are passed to code, which does.
+  require a.size <= Size.max_items(), b.size <= Size.max_items()
   claim still_owed(still_owed(owed, observations, a, at), observations, b, at)
     == still_owed(still_owed(owed, observations, b, at), observations, a, at)
   claim still_owed(still_owed(owed, observations, a, at), observations, a, at)
