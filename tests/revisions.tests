@@ -166,3 +166,38 @@ test "likelihoods that are equal for all the possible states replace nothing" {
 
   expect original().revise(note, 2).replaced.is_empty()
 }
+
+fn jumps_of(history: History) -> List<Int> { history.stays.map(stay => stay.start.micros()) }
+
+fn expect_nothing_shared(first: Sample, second: Sample) {
+  known = Set.of(first.histories.map(jumps_of))
+  expect second.histories.count(history => known.has(jumps_of(history))) == 0
+}
+
+fn worn_on_day_2(seeds: (Int, Int)) -> Sample {
+  sample = Sample(Posterior(repairable(), sightings()), count, seeds.0)
+  revision = sample.revise(saw("worn", day(2)), seeds.1)
+  expect revision.replaced == positions_where(sample, history => history.state_at(day(2)) != "worn")
+  expect_percent(revision.replaced, 65.7)
+  revision.sample
+}
+
+test "samples that were drawn with different seeds share no history after a revision" {
+  // Each has a seed for drawing, and one for revising.
+  (first, second) = each(((1, 2), (7, 2)), ((1, 2), (2, 1)), ((1, 1), (2, 2)), ((1, 3), (2, 2)))
+  expect_nothing_shared(worn_on_day_2(first), worn_on_day_2(second))
+}
+
+test "the same seeds for drawing and revising give the same sample again" {
+  seeds = each((1, 2), (7, 2))
+  expect worn_on_day_2(seeds).histories == worn_on_day_2(seeds).histories
+}
+
+test "samples that were revised with different seeds share no history after another revision" {
+  finals = [2, 3].map(seed => {
+    sample = original().revise(entered("worn", day(1)), seed).sample
+    sample.revise(saw("working", day(3)), 4).sample
+  })
+
+  expect_nothing_shared(finals[0], finals[1])
+}
