@@ -1,6 +1,5 @@
 # Open questions about the spec
-- **May a revision replace a history that still fits?** It has to in two cases, where keeping it would break a rule below. If the new observation lengthens the period, no old history covers it (rule 3), so all are replaced, even for one that says nothing. If it gives likelihoods, keeping every history that they allow would ignore their odds (rule 5), so some in the less likely states are replaced.
-- **Should a revision by likelihoods keep still more?** It keeps as many as it can, given that the new histories are drawn from all the evidence, as the ticket asks. The alternative keeps more, by drawing the new ones only from the states that the note made likelier. The whole sample would have the right odds, but the new histories alone wouldn't.
+- **May a fresh sample's histories change, for a few rare pairs of seeds?** Two seeds that differ by exactly 8,709,371,129,873,690,708 draw the same histories, one position apart, and so on for small multiples of that, modulo 2^64. That breaks rule 9, but mending it would change what seeds give today, which the ticket forbids. Seeds that are counted or picked at random don't meet it, but multiples of 0x9E3779B97F4A7C15 do. A revision's new histories aren't affected.
 
 # Rules that must always hold
 1. A history only makes jumps that I permitted, each later than the one before.
@@ -10,6 +9,8 @@
 5. Each history is drawn as often as my rates and all my evidence make it likely, short of the absurdly unlikely evidence that README.md warns of.
 6. The ranges of time and of visits describe the histories that I was given, at the percentage that I asked for.
 7. After a revision, any history whose position isn't reported as replaced is exactly the one that I had there before. The rules above hold for a revised sample too, with the new observation as part of my evidence.
+8. A program that adds the package as README.md says can be released, whichever calls it makes.
+9. Samples drawn with different seeds stay independent of each other, however I revise them.
 
 # Other rules
 - Time is whole microseconds. A history jumps at most once in each, with a chance of the rate times a microsecond.
@@ -24,5 +25,5 @@
 - Observations can be given in any order, and a malformed one is reported before an impossible one. The first impossible one is the first that no history can explain together with all those before it, taking each one whole. They're ordered by date and then by position, where a "throughout" is dated at its start, an "at some time" at its end, and an entry at its moment.
 - Evidence with no stretches or entries gives the same histories from a seed as it did before those were added.
 - A revision adds one observation at the end of a sample's list, and is refused just as that longer list would be. Otherwise it gives a sample of the same size, and the positions that were replaced, in rising order. The original is left as it was.
-- A revision keeps each history that covers the new observation's times and agrees with it. For likelihoods, it keeps such a history with a chance of its state's likelihood over the highest, among the states that all the evidence leaves possible at that moment. The other positions are drawn from all the evidence.
-- The same sample, observation and seed give the same revision. Any seed will do, even one that drew the sample or revised it before.
+- A revision keeps each history that covers the new observation's times and agrees with it. For likelihoods, it keeps such a history with a chance of its state's likelihood over the highest, among the states that all the evidence leaves possible at that moment. The other positions are plain draws from all the evidence. So a note that lengthens the period replaces every history.
+- The same sample, observation and seed give the same revision. Any seed will do, even one that drew the sample or revised it before. Samples that were drawn or revised with different seeds get independent new histories, whichever seed revises them now.

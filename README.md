@@ -62,7 +62,7 @@ If a note turns up after you've drawn a sample, revise the sample. Where it can,
   }
 ```
 
-The new histories are drawn from all the evidence, and the revised sample has the same odds as a fresh one. It can be revised in turn, and the original is left as it was. Any seed will do, even one that you've used already.
+The new histories are drawn from all the evidence, and the revised sample has the same odds as a fresh one. It can be revised in turn, and the original is left as it was. Any seed will do, even one that you've used already. Samples that were drawn with different seeds, or revised with different ones earlier, get independent new histories, so you can revise several batches with one seed and still pool them.
 
 A history that agrees with the note is kept, with two exceptions:
 - **A note that lengthens the period replaces every history,** even if it says `:nothing`, since none of them covers the new period. An entry at the very start does that too, by a microsecond. If you expect such notes, draw the sample with `:nothing` at the latest time that you'll need, and at the earliest, though an earlier start changes the odds (see below).
@@ -99,6 +99,7 @@ All states are equally likely at the period's start, so to give other starting o
 The states at the observations, and at a few points between them, are drawn by forward filtering and backward sampling. Each gap that has jumps is then halved until every jump has its time. During a `:throughout`, the jumps out of its states are dropped. During an `:at_some_time`, each state has two copies, for whether or not the visit is still owed. No draw is rejected, so rare evidence and very uneven rates cost nothing extra.
 
 - Times are whole microseconds, as a Moment's are, and a history jumps at most once in each. So a state has to last for more than a microsecond on average, and one that lasts for only a few is visibly rounded. Evidence that needs two jumps in one microsecond is impossible.
+- Seeds that differ by a small multiple of 8,709,371,129,873,690,708, modulo 2^64, draw the same histories at other positions. So count your seeds or pick them at random, and don't spread them out by multiplying by 0x9E3779B97F4A7C15, which is a quarter of that.
 - A Duration holds about 36,000 years, and a Moment about 18,000 on each side of 1970. Stet's arithmetic stops at those limits, so a `per` or a date that has reached one is refused. Write a slower rate with a small `times`: 50 failures in a billion hours is `times: 50e-9, per: 1h`. For a jump that never happens, give no rate, since `per: forever` means about 31 years.
 - Odds are kept as logarithms, so unlikely evidence never rounds to impossible. But the odds of each choice are only good to about the logarithm's size times 10^-16, which starts to show once a state has had to outlast 10^12 of its mean stays.
 - A history holds every jump, at about 60 bytes each, and a `Sample` holds every history. So 1,000 histories of two jumps an hour for ten years take 10 GB. `posterior.draw` lets you keep one at a time.
@@ -158,7 +159,7 @@ These hold for any model, observations and seed, with a `count` of 1 or more and
 - That the odds are right with stretches and entries. They're compared with a listing of every history in small logbooks, and with exact shares and means for logbooks of a few days.
 - That a revised sample has the right odds, as do its new histories alone, even if a seed is reused. They're compared with a listing of every history in small logbooks, and with exact shares.
 - Which histories likelihoods keep, of those that they allow. The proofs alone would let them keep all, or none.
-- That a seed repeats its revision.
+- That a seed repeats its revision, and that samples with different seeds in their past are revised independently.
 - Which observation is named, if several have faults of their own.
 - That a seed repeats its histories, that it gives the same ones as before stretches and entries were added, and that a sample's histories are drawn separately from each other and from another seed's.
 - That the percentage is 90 if it's left out.

@@ -13,8 +13,12 @@ pub type Percent = Int where 1 <= it <= 100
 
 const default_percent = 90
 
-pub type Sample { inputs: Frozen<Inputs>, pub readonly histories: List<History> }
-  where not histories.is_empty()
+pub type Sample {
+  inputs: Frozen<Inputs>,
+  // The seed of its newest histories, which depends on every seed that drew or revised it.
+  seed: Int,
+  pub readonly histories: List<History>,
+} where not histories.is_empty()
   claim every history in @histories { @inputs.are_explained_by(history) }
 
 // The positions that have new histories are in rising order.
@@ -39,7 +43,7 @@ pub fn Sample.new(posterior: Posterior, count: HistoryCount, seed: Int) -> Sampl
     histories.push(posterior.draw(edit rng))
   }
 
-  Sample { inputs: posterior.inputs, histories }
+  Sample { inputs: posterior.inputs, seed, histories }
 }
 
 // Adds an observation to the end of this sample's list, and keeps the histories that it can. The
@@ -86,10 +90,10 @@ pub fn Sample.revise(self, note: Observation, seed: Int) -> Revision fails Evide
   posterior = Posterior(copy @inputs.model, copy @inputs.observations + [note])
   highest = posterior.highest_likelihood(index)
 
-  // The caller's seed may have drawn or revised these histories already, and reusing its numbers
-  // would skew the odds. So each revision in a series takes a seed from a stream of its own.
-  var seeds = random.stream(seed, -index)
-  own_seed = seeds.next()
+  // The caller's seed may have been used already, for this sample or for another. So it's mixed
+  // with a number from the sample's own seed, by a stream that no position has.
+  var spare = random.stream(@seed, -1)
+  own_seed = Int.wrap(spare.next()) ^ seed
 
   var histories = List<History>(), replaced = List<Int>()
   for position, history in @histories {
@@ -109,7 +113,7 @@ pub fn Sample.revise(self, note: Observation, seed: Int) -> Revision fails Evide
     }
   }
 
-  Revision { sample: Sample { inputs: posterior.inputs, histories }, replaced }
+  Revision { sample: Sample { inputs: posterior.inputs, seed: own_seed, histories }, replaced }
 }
 
 // The histories that are kept have the right odds only if each one's chance is in proportion to its
