@@ -1,5 +1,6 @@
 // Runs inputs that are large in each way, checks what comes back, and prints how long each took.
 import histories { Model, Observation, Posterior, Rate, Sample }
+import ./inputs/queues { insist, queue, saw, visited }
 
 fn main() {
   timed("200 states, 100 histories", many_states)
@@ -22,20 +23,8 @@ fn timed<E>(title: Str, run: fn() fails E) {
   Console.print("{title}: {(Clock.monotonic() - start).ms()} ms")
 }
 
-fn insist(is_true: Bool, what: Str) {
-  if not is_true { panic("expected {what}") }
-}
-
-fn saw(state: Str, after: Duration) -> Observation {
-  Observation { at: Moment.epoch() + after, seen: :certainly(state) }
-}
-
 fn throughout(states: List<Text>, start: Duration, end: Duration) -> Observation {
   Observation { at: Moment.epoch() + start, seen: :throughout(states, Moment.epoch() + end) }
-}
-
-fn visited(state: Str, start: Duration, end: Duration) -> Observation {
-  Observation { at: Moment.epoch() + start, seen: :at_some_time([state], Moment.epoch() + end) }
 }
 
 fn entered(state: Str, after: Duration) -> Observation {
@@ -47,17 +36,6 @@ fn switch(stay: Duration) -> Model {
     ["on", "off"],
     [Rate { from: "on", to: "off", per: stay }, Rate { from: "off", to: "on", per: stay }],
   )
-}
-
-fn queue(lengths: Size) -> Model {
-  states = List.filled_by(lengths, length => "{length}")
-  var rates = List<Rate>()
-  for length in 1..states.size {
-    rates.push(Rate { from: states[length - 1], to: states[length], per: 1h })
-    rates.push(Rate { from: states[length], to: states[length - 1], per: 1h })
-  }
-
-  Model(states, rates)
 }
 
 // A queue has to grow from empty to full in a day, one arrival at a time.
