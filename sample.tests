@@ -112,3 +112,25 @@ test "a state that no history visits has ranges of zero, and a misspelled one ha
   expect working.time.max == 0s and working.visits.max == 0
   expect sample.ranges_for("wroking") fails UnknownState { name: "wroking" }
 }
+
+type StateCount = Int where 1 <= it <= 16
+type Hours = Int where 0 <= it <= 40
+
+// The states are in a ring, and listed against the order of their names.
+fn ring(size: StateCount) -> Model {
+  states = List.filled_by(size, position => "{size - position}")
+  rates = List.filled_by(size, i => Rate { from: states[i], to: states[(i + 1) % size], per: 1h })
+  Model(states, rates.filter(rate => rate.from != rate.to))
+}
+
+test "the ranges of all the states are those of each alone, however many are visited" (
+  size: StateCount,
+  hours: Hours,
+  percent: Percent,
+  seed: Int,
+) {
+  model = ring(size)
+  ends = [day(0), day(0) + hours * 1h].map(at => Observation { at, seen: :nothing })
+  sample = Sample(Posterior(model, ends), 1 + seed.floor_mod(30), seed)
+  expect sample.ranges(percent) == model.states.map(state => sample.ranges_for(state, percent))
+}
