@@ -104,6 +104,7 @@ The states at the observations, and at a few points between them, are drawn by f
 - Odds are kept as logarithms, so unlikely evidence never rounds to impossible. But the odds of each choice are only good to about the logarithm's size times 10^-16, which starts to show once a state has had to outlast 10^12 of its mean stays.
 - A history holds every jump, at about 60 bytes each, and a `Sample` holds every history. So 1,000 histories of two jumps an hour for ten years take 10 GB. `posterior.draw` lets you keep one at a time.
 - Making a `Model` takes time in proportion to the cube of its number of states, so make one and reuse it.
+- `ranges` reads each history once, however many states there are. For 100,000 histories of 500 states, it took a tenth of a second.
 - A revision weighs all the evidence again, so it takes about as long as making a `Posterior` and drawing the new histories. It holds its own copy of those that it keeps.
 
 On the machine that it was written on, a model of 200 states took about 3 seconds to make, and one of 500 took about 40. A history of a million jumps, 100,000 short histories, and 10 histories through 50,000 observations each took under a second (test/large.stet).

@@ -77,6 +77,26 @@ pub fn History.visits_to(self, state: Str) -> Int fails UnknownState {
   @stays.count(stay => stay.state == state)
 }
 
+pub data Total { time: Duration, visits: Int }
+
+// The time and the visits of each state that it's ever in, from one pass over the stays.
+internal fn History.totals(self) -> Map<Str, Total> {
+  claim every state: Text { is_total_of(result.get(state), @stays, state) }
+  claim never panics
+
+  var totals = Map<Str, Total>()
+  for index, stay in @stays {
+    invariant every state: Text { is_total_of(totals.get(state), @stays[..index], state) }
+
+    proof time_in_state_is_bounded(self, index, stay.state)
+    edit total = totals.get_or_insert(stay.state, Total { time: 0s, visits: 0 })
+    total.time += stay.length()
+    total.visits += 1
+  }
+
+  totals
+}
+
 // Whether it covers all of an observation's times, and agrees with it.
 internal fn History.fits(self, observation: Observation) -> Bool {
   proved require observation.is_well_formed(@states)
@@ -165,6 +185,15 @@ pub spec fn micros_of(stays: [Stay], state: Str) -> Int {
 }
 
 pub spec fn History.stays_in(self, state: Str) -> Int { @stays.count(stay => stay.state == state) }
+
+// Whether it's what some stays add up to in a state, or none if they're never in it.
+pub spec fn is_total_of(total: Total?, stays: [Stay], state: Str) -> Bool {
+  visits = stays.count(stay => stay.state == state)
+  match total {
+    some(each) => each.time.micros() == micros_of(stays, state) and each.visits == visits > 0
+    none => micros_of(stays, state) == 0 and visits == 0
+  }
+}
 
 // Whether every jump is a permitted one.
 pub spec fn History.follows(self, rates: [Rate]) -> Bool {

@@ -4,7 +4,7 @@ part proofs/sample
 import random { Rng }
 import ./engine/weight { Weight }
 import ./filter
-import ./history { History, UnknownState }
+import ./history { History, Total, UnknownState }
 import ./observation { EvidenceError, Observation }
 import ./posterior { Inputs, Posterior }
 
@@ -136,9 +136,39 @@ pub fn Sample.ranges(self, percent: Percent = default_percent) -> List<StateRang
   claim every i, each in result { each.describes(@histories, @inputs.model.states[i], percent) }
   claim never panics
 
-  @inputs.model.states.map(state => @ranges_for(state, percent) catch _ {
-    panic("it's one of the model's states")
+  visited = totals_by_state(@histories)
+  @inputs.model.states.map(state => {
+    totals = visited.get(state) else []
+    prove are_totals(totals, @histories, state)
+    absent = @histories.size - totals.size
+    times = List.filled(absent, 0s) + totals.map(total => total.time)
+    visits = List.filled(absent, 0) + totals.map(total => total.visits)
+    ranges = StateRanges {
+      state,
+      time: range_of(times, percent),
+      visits: range_of(visits, percent),
+    }
+
+    proof zeros_make_up_the_rest(ranges, totals, @histories, percent)
+    ranges
   })
+}
+
+// For each state, the totals of the histories that are ever in it. Those that aren't take no room.
+fn totals_by_state(histories: [History]) -> Map<Str, List<Total>> {
+  claim every state: Text { are_totals(result.get(state) else [], histories, state) }
+  claim never panics
+
+  var visited = Map<Str, List<Total>>()
+  for position, history in histories {
+    invariant every state: Text {
+      are_totals(visited.get(state) else [], histories[..position], state)
+    }
+
+    for state, total in history.totals() { visited.get_or_insert(state, []).push(total) }
+  }
+
+  visited
 }
 
 pub fn Sample.ranges_for(self, state: Str, percent: Percent = default_percent) -> StateRanges

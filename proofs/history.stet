@@ -35,3 +35,14 @@ proof fn stays_fill_period(history: History, count: Int) {
 
   if count > 1 { stays_fill_period(history, count - 1) }
 }
+
+// A total never exceeds the time that has passed, so it's never clamped.
+proof fn time_in_state_is_bounded(history: History, count: Int, state: Str) {
+  require 0 <= count < history.stays.size
+  decreases count
+  claim 0
+    <= micros_of(history.stays[..count], state)
+    <= history.stays[count].start.micros() - history.start().micros()
+
+  if count > 0 { time_in_state_is_bounded(history, count - 1, state) }
+}

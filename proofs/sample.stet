@@ -73,3 +73,76 @@ proof fn count_of_run<T: Exact>(
   count_range(run, passes)
   count_range(after, passes)
 }
+
+// Whether these are the totals for a state of just the histories that are ever in it, in order.
+spec fn are_totals(totals: [Total], histories: [History], state: Str) -> Bool {
+  visitors = histories.filter(each => each.stays_in(state) > 0)
+  totals.size == visitors.size
+    and every i, total in totals { history.is_total_of(total, visitors[i].stays, state) }
+}
+
+// Those totals, and a zero for each of the other histories, are the same values in another order.
+proof fn zeros_make_up_the_rest(
+  ranges: StateRanges,
+  totals: [Total],
+  histories: [History],
+  percent: Int,
+) {
+  spec state = ranges.state
+  spec absent = histories.size - totals.size
+
+  require are_totals(totals, histories, state), every each in histories { each.states.has(state) }
+  require is_range(
+    ranges.time.marks(),
+    List.filled(absent, 0s) + totals.map(total => total.time),
+    percent,
+  )
+  require is_range(
+    ranges.visits.marks(),
+    List.filled(absent, 0) + totals.map(total => total.visits),
+    percent,
+  )
+
+  claim ranges.describes(histories, state, percent)
+
+  others = histories.filter(each => each.stays_in(state) == 0)
+  visitors = histories.filter(each => each.stays_in(state) > 0)
+  permutation_partition(
+    histories,
+    each => each.stays_in(state) == 0,
+    each => each.stays_in(state) > 0,
+  )
+  permutation_size(others + visitors, histories)
+  permutation_map(others + visitors, histories, each => each.time_in(state) catch _ { 0s })
+  permutation_map(others + visitors, histories, each => each.stays_in(state))
+  times = (others + visitors).map(each => each.time_in(state) catch _ { 0s })
+  visits = (others + visitors).map(each => each.stays_in(state))
+  prove every each in others { each.states.has(state) and each.micros_in(state) == 0 }
+  prove every each in visitors { each.states.has(state) }
+  prove every i in 0..absent { times[i] == 0s }
+  prove every i, total in totals { times[absent + i] == total.time }
+  prove identical(times, List.filled(absent, 0s) + totals.map(total => total.time))
+  prove identical(visits, List.filled(absent, 0) + totals.map(total => total.visits))
+  order_is_ignored(
+    ranges.time.marks(),
+    times,
+    histories.map(each => each.time_in(state) catch _ { 0s }),
+    percent,
+  )
+  order_is_ignored(
+    ranges.visits.marks(),
+    visits,
+    histories.map(each => each.stays_in(state)),
+    percent,
+  )
+}
+
+proof fn order_is_ignored<T: Ordered + Exact>(
+  marks: (T, T, T, T, T),
+  values: [T],
+  others: [T],
+  percent: Int,
+) {
+  require is_permutation(values, others), is_range(marks, values, percent)
+  claim is_range(marks, others, percent)
+}
