@@ -11,8 +11,9 @@ work=$(mktemp -d)
 trap 'rm -rf "$work"' EXIT
 
 start_project() {
-  stet new "$work/$1" "$2" empty
-  cd "$work/$1"
+  cd "$work"
+  stet new "$1" "$2" empty
+  cd "$1"
   stet add "$package" local/histories
 }
 
