@@ -1,6 +1,6 @@
 // Callers may have published what a seed gave them, so these histories must never change.
 import histories { Model, Observation, Posterior, Rate, Sample }
-import ./machine { day, saw }
+import ./machine { at_some_time, day, entered, repairable, saw, throughout }
 
 test "sightings give the same histories from a seed as they always have" {
   model = Model(
@@ -33,4 +33,25 @@ test "sightings give the same histories from a seed as they always have" {
       + "c 332536876660",
     "c 0, a 96087708615, b 149516808446, c 190589696195",
   ]
+}
+
+// Each visit may be owed together with an entry, which is listed before it or after it.
+test "stretches and entries give the same histories too, if no two visits overlap" {
+  logbook: List<Observation> = [
+    entered("worn", day(2) + 12h),
+    at_some_time(["broken"], day(1), day(2)),
+    at_some_time(["worn", "broken"], day(2), day(3)),
+    entered("working", day(1) + 6h),
+    throughout(["working", "worn"], day(2), day(3)),
+    at_some_time(["broken"], day(0), day(1)),
+    entered("worn", day(0) + 1us),
+    entered("worn", day(0) + 1us),
+  ]
+
+  totals = [logbook, logbook.reversed()].map(notes => {
+    histories = Sample(Posterior(repairable(), notes), 200, 7).histories
+    histories.sum(history => history.stays.sum(stay => stay.start.micros()))
+  })
+
+  expect totals == [91_815_077_618_947, 91_140_692_142_154]
 }

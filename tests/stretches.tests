@@ -1,5 +1,6 @@
 // Logbooks whose answers are known, over days and years.
 import histories { History, Model, Observation, Posterior, Rate, Sample, Stay }
+import ../test/inputs/queues { queue }
 import ./machine { at_some_time, day, entered, repairable, saw, throughout }
 import ./rules { expect_sound }
 
@@ -99,6 +100,14 @@ fn no_time_to_break() -> List<Observation> {
 test "a throughout is dated at its start, and an at-some-time at its end" {
   expect Posterior(repairable(), no_time_to_break()) fails :impossible(0)
   expect Posterior(repairable(), no_time_to_break() + [saw("worn", day(1))]) fails :impossible(3)
+}
+
+test "of visits that are due together, the first impossible one in the caller's list is named" {
+  (lengths, first) = each((["0", "15", "29"], 2), (["29", "15", "0"], 0), (["15", "29", "0"], 1))
+  model = queue(30)
+  visits = lengths.map(length => at_some_time([length], day(0), day(1)))
+  short = throughout(copy model.states[..20], day(0), day(1))
+  expect Posterior(model, visits + [short]) fails :impossible(first)
 }
 
 test "a malformed stretch or entry is reported before impossible evidence" {

@@ -1,5 +1,6 @@
 // What the scripts in test/ and slow/ share.
 import histories { Model, Observation, Rate }
+import unix { Process }
 
 pub fn insist(is_true: Bool, what: Str) {
   if not is_true { panic("expected {what}") }
@@ -22,4 +23,16 @@ pub fn queue(lengths: Size) -> Model {
   }
 
   Model(states, rates)
+}
+
+// The most memory that this program has held so far, in bytes.
+pub fn peak_memory() -> Int {
+  :ok(_, _, bytes) = Process.resource_usage() else panic("the system should say")
+  bytes
+}
+
+// The processor's time that it has used so far.
+pub fn time_used() -> Duration {
+  :ok(user, system, _) = Process.resource_usage() else panic("the system should say")
+  (user + system) * 1us
 }
