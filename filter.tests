@@ -1,0 +1,93 @@
+// Nearly all the cost of a logbook is in its ladders, and one is made for each different pattern of
+// situations and jumps. So these tests compare the patterns.
+import random { Rng }
+import ./model { Rate }
+import ./tests/machine { at_some_time, day, entered, throughout }
+
+const states: List<Text> = ["a", "b", "c", "d", "e"]
+
+// Every jump is permitted, so that most logbooks are possible.
+fn open_model() -> Model {
+  var rates = List<Rate>()
+  for from in states {
+    for to in states {
+      if from != to { rates.push(Rate { from, to, per: 10us }) }
+    }
+  }
+
+  Model(states, rates)
+}
+
+fn tick(number: Int) -> Moment { day(0) + number * 1us }
+
+data Pattern { states: List<Int>, links: List<List<Bool>> }
+
+// The pattern of each leg that passes a test, by its start.
+fn patterns(observations: [Observation], counts: fn(Stage) -> Bool) -> Map<Moment, Pattern> {
+  var found = Map<Moment, Pattern>()
+  for waypoint in forward(open_model(), observations) {
+    during = waypoint.stage
+    if waypoint.step != :turned or not counts(during) { continue }
+    found[during.leg.start] = Pattern {
+      states: during.situations.map(each => each.state),
+      links: during.spans[0].moves.map(row => row.map(chance => chance.is_possible())),
+    }
+  }
+
+  found
+}
+
+fn some_states(edit rng: Rng) -> List<Text> { rng.sample(states, Size(1 + rng.below(3))) }
+
+// Three series of visits overlap each other, and often start or end together.
+fn random_logbook(edit rng: Rng) -> List<Observation> {
+  var logbook = List<Observation>()
+  for _ in 0..3 {
+    var end = 0
+    for _ in 0..3 {
+      start = end + 4 * rng.below(2)
+      end = start + 4 * (1 + rng.below(3))
+      logbook.push(at_some_time(some_states(edit rng), tick(start), tick(end)))
+    }
+  }
+
+  start = 2 * rng.below(12)
+  logbook.push(throughout(rng.sample(states, 4), tick(start), tick(start + 1 + rng.below(12))))
+  logbook.push(entered(states[rng.below(5)], tick(rng.below(30))))
+  logbook
+}
+
+test "each leg of any logbook needs the same ladder, however the list is shuffled" (seed: Int) {
+  var rng = random.new(seed)
+  logbook = random_logbook(edit rng)
+  shuffled = rng.sample(logbook, logbook.size)
+
+  // An entry's ladder has just one level, and may follow the list, so that seeds keep their
+  // histories.
+  entry = logbook[logbook.size - 1].at
+  expected = patterns(logbook, during => during.leg.end != entry) catch _ {
+    expect forward(open_model(), shuffled) fails :impossible(_)
+    return
+  }
+
+  expect patterns(shuffled, during => during.leg.end != entry) == expected
+}
+
+test "visits that come up again share a ladder, whichever starts first or is listed first" (
+  seed: Int,
+) {
+  var rng = random.new(seed)
+
+  // The first two states are ruled out, so it's no matter whether a note lists them.
+  var logbook: List<Observation> = [throughout(copy states[2..], tick(0), tick(101))]
+  for start in 0..100 by 20 {
+    for delay, state in rng.sample(states[2..], 3) {
+      names = [state] + rng.sample(states[..2], Size(rng.below(3)))
+      logbook.push(at_some_time(rng.sample(names, 3), tick(start + 3 * delay), tick(start + 20)))
+    }
+  }
+
+  rng.shuffle(edit logbook)
+  all_open = patterns(logbook, during => during.leg.start.micros() % 20 == 6)
+  expect all_open.size == 5 and Set.of(all_open.values()).size == 1
+}
