@@ -11,6 +11,7 @@
 7. After a revision, any history whose position isn't reported as replaced is exactly the one that I had there before. The rules above hold for a revised sample too, with the new observation as part of my evidence.
 8. A program that adds the package as README.md says can be released, whichever calls it makes.
 9. Samples drawn with different seeds stay independent of each other, however I revise them.
+10. The order of my observations doesn't change the odds, and hardly changes the cost.
 
 # Other rules
 - Time is whole microseconds. A history jumps at most once in each, with a chance of the rate times a microsecond.
@@ -23,7 +24,7 @@
 - Observations are malformed if there are none, or if one reaches the first or last Moment, names an unknown state, gives a state two likelihoods or one that's negative or not finite, or has an end that isn't later than its start. An entry one microsecond after the first Moment reaches it. The first such in the list is named. An empty list of states is well formed, but impossible.
 - If none has those faults, an "at some time" is malformed if it starts while three others are open. The first such is named, by start and then by position, so of four that start together, it's the first.
 - Observations can be given in any order, and a malformed one is reported before an impossible one. The first impossible one is the first that no history can explain together with all those before it, taking each one whole. They're ordered by date and then by position, where a "throughout" is dated at its start, an "at some time" at its end, and an entry at its moment.
-- Evidence with no stretches or entries gives the same histories from a seed as it did before those were added.
+- A fresh sample has the same histories from a seed as in earlier versions, unless "at some time" notes overlap.
 - A revision adds one observation at the end of a sample's list, and is refused just as that longer list would be. Otherwise it gives a sample of the same size, and the positions that were replaced, in rising order. The original is left as it was.
 - A revision keeps each history that covers the new observation's times and agrees with it. For likelihoods, it keeps such a history with a chance of its state's likelihood over the highest, among the states that all the evidence leaves possible at that moment. The other positions are plain draws from all the evidence. So a note that lengthens the period replaces every history.
 - The same sample, observation and seed give the same revision. Any seed will do, even one that drew the sample or revised it before. Samples that were drawn or revised with different seeds get independent new histories, whichever seed revises them now.

@@ -110,7 +110,7 @@ The states at the observations, and at a few points between them, are drawn by f
 On the machine that it was written on, a model of 200 states took about 3 seconds to make, and one of 500 took about 40. A history of a million jumps, 100,000 short histories, and 10 histories through 50,000 observations each took under a second (test/large.stet).
 
 ### What stretches and entries cost
-Evidence without them costs about what it always did, and a seed gives the same histories. With them, `Posterior` has to do something like making a `Model`, once for each different combination of stretches that are open together. A combination that comes up again is reused, if it has the same states and the same visits may still be owed.
+Evidence without them costs about what it always did, and a seed gives the same histories. With them, `Posterior` has to do something like making a `Model`, once for each different combination of stretches that are open together. A combination that comes up again is reused, if it has the same states and the same visits may still be owed. It makes no difference which of them started first, or where they are in your list.
 
 | Kind | Time, for each combination | Measured |
 |-|-|-|
@@ -162,6 +162,6 @@ These hold for any model, observations and seed, with a `count` of 1 or more and
 - Which histories likelihoods keep, of those that they allow. The proofs alone would let them keep all, or none.
 - That a seed repeats its revision, and that samples with different seeds in their past are revised independently.
 - Which observation is named, if several have faults of their own.
-- That a seed repeats its histories, that it gives the same ones as before stretches and entries were added, and that a sample's histories are drawn separately from each other and from another seed's.
+- That a seed repeats its histories, that it gives the same ones as in earlier versions unless `:at_some_time` notes overlap, and that a sample's histories are drawn separately from each other and from another seed's.
 - That the percentage is 90 if it's left out.
 - Which states are too fast, and the wording of the messages. The proofs alone would let any model be refused as too fast.

@@ -80,7 +80,8 @@ pub fn Stage.next(
     }
   })
 
-  situations = reachable(starts.filter_map(each => each), leg, model, observations)
+  var situations = reachable(starts.filter_map(each => each), leg, model, observations)
+  sort_by_visits(edit situations, leg, model, observations)
   origins = situations.map(each => starts.find(some(each)))
   prove every start in starts {
     if start is some(each) { situations.has(each) }
@@ -223,6 +224,41 @@ fn reachable(
   }
 
   situations
+}
+
+// Sorts each state's situations by what their visits call for, and not by where those are in the
+// caller's list, so that the same visits always get the same ladder.
+fn sort_by_visits(
+  edit situations: List<Situation>,
+  leg: Leg,
+  model: Model,
+  observations: [Observation],
+) {
+  proved require are_complete(situations, leg, model, observations)
+  claim are_complete(situations, leg, model, observations)
+  claim every each in old situations { situations.has(each) }
+  claim never panics
+
+  var visits = List<Int>()
+  for each in situations {
+    for index in each.owed {
+      if observations.get(index)?.seen is some(:at_some_time(_, _)) { visits.push_unique(index) }
+    }
+  }
+
+  // The order decides which histories a seed gives, so it's only changed where visits overlap.
+  if visits.size < 2 { return }
+  visits.sort_by(index => rank(observations[index], leg, model))
+  situations.sort_by(each => (each.state, visits.map(index => each.owed.has(index))))
+}
+
+// What matters most of a visit is which jumps would settle it. The rest decides which other visits
+// may be owed without it.
+fn rank(visit: Observation, leg: Leg, model: Model) -> (List<Bool>, Moment, List<Bool>) {
+  require leg.may_enter.size == model.states.size
+
+  listed = model.states.map(state => visit.is_settled_by(state, visit.at))
+  (List.filled_by(listed.size, state => listed[state] and leg.may_enter[state]), visit.at, listed)
 }
 
 // The ladders that have been made for one period. Each takes as long to make as a model does, and a
