@@ -107,10 +107,10 @@ The states at the observations, and at a few points between them, are drawn by f
 - `ranges` reads each history once, however many states there are. For 100,000 histories of 500 states, it took a tenth of a second.
 - A revision weighs all the evidence again, so it takes about as long as making a `Posterior` and drawing the new histories. It holds its own copy of those that it keeps.
 
-On the machine that it was written on, a model of 200 states took about 3 seconds to make, and one of 500 took about 40. A history of a million jumps, 100,000 short histories, and 10 histories through 50,000 observations each took under a second (test/large.stet).
+On the machine that it was written on, a model of 200 states took about 3 seconds to make, and one of 500 took about 40. A history of a million jumps, 100,000 short histories, and 10 histories through 50,000 observations each took under a second, with two states (test/large.stet). More states cost far more, so see the rule of thumb below.
 
 ### What stretches and entries cost
-Evidence without them costs about what it always did, and a seed gives the same histories. With them, `Posterior` has to do something like making a `Model`, once for each different combination of stretches that are open together. A combination that comes up again is reused, if it has the same states and the same visits may still be owed. It makes no difference which of them started first, or where they are in your list.
+With stretches, `Posterior` has to do something like making a `Model`, once for each different combination of stretches that are open together. A combination that comes up again is reused, if it has the same states and the same visits may still be owed. It makes no difference which of them started first, or where they are in your list.
 
 | Kind | Time, for each combination | Measured |
 |-|-|-|
@@ -118,7 +118,29 @@ Evidence without them costs about what it always did, and a seed gives the same 
 | `:at_some_time` | Each one that's open doubles the states, so it takes up to 8 times as long, and up to 4 times the memory | For 100 states, 1.5 seconds with one open, 8 with two, and 70 with three, which took 220 MB |
 | `:entered` | Little, as it only concerns one microsecond | 8 seconds, for 1,000 entries a day apart and 200 states |
 
-So large models suit few overlaps. With three open, 200 states would take about ten minutes. Small ones are quick, however rare the evidence. For three states, 100 histories of a year with a visit every day, whose chance is 10^-107, took a tenth of a second. Ten histories through 50,000 stretches and entries took just over a second.
+So large models suit few overlaps. With three open, 200 states would take about ten minutes. **Even a small model is costly if its combinations are all different.** How rare the evidence is makes no difference. For three states, 100 histories of a year with the same visit every day, whose chance is 10^-107, took a tenth of a second.
+
+### Will a logbook fit in memory?
+A `Posterior` holds all its work for as long as you keep it, and nothing is refused for its size. Two things add up: each different combination of stretches has tables of its own, and each different time in the logbook has a dozen or more lists of odds, even for a plain sighting.
+
+Call the **size** the number of states, doubled for each `:at_some_time` that's open at that point, and for an entry. So 20 states with three open have a size of 160. Then add up these rows.
+
+| For each | Memory | Time, more roughly |
+|-|-|-|
+| Different combination of stretches that are open together, even of just one | 400 bytes × size² | 70 ns × size³ |
+| Different time in the logbook. Count an entry twice, and also a time when a stretch starts or ends | 150 bytes × size, plus 1,500 | 25 ns × size² |
+| `Model` | 400 bytes × states² | See above |
+
+Stretches that list other states make another combination, and other dates don't. If you can't tell which will come up again, count each time that the open stretches change, which errs on the high side. The rule is usually within a factor of two of the peak. Here it is for a queue, whose states are its lengths:
+
+| Logbook | By the rule | Measured |
+|-|-|-|
+| 20 states, and on each day of a year, a random length at some time in the next three days | 365 × 400 × 160² = 3.7 GB | 2.8 GB and 56 seconds |
+| 100 states, and 100 `:at_some_time` notes, each for another length and another day | 100 × 400 × 200² = 1.6 GB | 1.8 GB and 72 seconds |
+| 200 states, and 50,000 hourly sightings | 50,000 × (150 × 200 + 1,500) = 1.6 GB | 1.4 GB and 55 seconds |
+| 5 states, and the same five `:at_some_time` notes in turn, one a day for 20,000 days | 40,000 × (150 × 10 + 1,500) = 120 MB | 160 MB and 0.3 seconds |
+
+Add about 60 bytes for each jump of the histories that you keep. A revision needs all of this again while it runs, so first let go of the `Posterior`, which a `Sample` doesn't need.
 
 ## What's proved
 These hold for any model, observations and seed, with a `count` of 1 or more and a `percent` from 1 to 100. Any other `count` or `percent` panics in the code that passes it.
@@ -163,5 +185,7 @@ These hold for any model, observations and seed, with a `count` of 1 or more and
 - That a seed repeats its revision, and that samples with different seeds in their past are revised independently.
 - Which observation is named, if several have faults of their own.
 - That a seed repeats its histories, that it gives the same ones as in earlier versions unless `:at_some_time` notes overlap, and that a sample's histories are drawn separately from each other and from another seed's.
+- That the order of the observations hardly changes the cost, that ranges are quick for many states, and the rule of thumb for memory. The largest cases are in slow/, which the gate doesn't run.
+- That a program or a package that adds this one can be released (test/release.sh). Its release proves some of these claims again, which takes about a minute the first time.
 - That the percentage is 90 if it's left out.
 - Which states are too fast, and the wording of the messages. The proofs alone would let any model be refused as too fast.
