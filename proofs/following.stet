@@ -99,7 +99,10 @@ pub proof fn follows_jump(
     later.keeps_to(each, start) and later.has_settled(each, start) == way.has_settled(each, start)
   }
 
+  // The course jumps at the end of this microsecond.
   prove end - 1us == start and later.jumps_at(end)
+
+  // Each debt is either still owed, or settled by that jump.
   prove every index, each in observations {
     if each.is_debt()
         and each.start() < during.leg.end

@@ -13,9 +13,11 @@ proof fn position_gives_counts<T: Ordered + Exact>(
     < values.size - position
     <= values.count(value => value >= mark)
 
-  // The values on each side of the mark are a run at one end of the sorted list.
+  // The values below the mark are a run at the start of the sorted list.
   count_of_run(values, sorted, 0, position, value => value < mark)
   count_of_run(values, sorted, 0, position + 1, value => value <= mark)
+
+  // Those above it are a run at the end.
   count_of_run(values, sorted, position + 1, sorted.size, value => value > mark)
   count_of_run(values, sorted, position, sorted.size, value => value >= mark)
 }
