@@ -241,15 +241,27 @@ fn sort_by_visits(
 
   var visits = List<Int>()
   for each in situations {
+    invariant every visit in visits { 0 <= visit < observations.size }
+
     for index in each.owed {
+      invariant every visit in visits { 0 <= visit < observations.size }
+
       if observations.get(index)?.seen is some(:at_some_time(_, _)) { visits.push_unique(index) }
     }
   }
 
   // The order decides which histories a seed gives, so it's only changed where visits overlap.
   if visits.size < 2 { return }
-  visits.sort_by(index => rank(observations[index], leg, model))
-  situations.sort_by(each => (each.state, visits.map(index => each.owed.has(index))))
+  ranked = visits.map(index => (rank(observations[index], leg, model), index)).sorted()
+  visits = ranked.map(((_, index)) => index)
+  situations.sort_with((a, b) => a.comes_before(b, visits))
+}
+
+// Within a state, the first visit that only one of them owes decides.
+fn Situation.comes_before(self, other: Situation, visits: [Int]) -> Bool {
+  if @state != other.state { return @state < other.state }
+  visits.first_where(index => @owed.has(index) != other.owed.has(index)) is some(first)
+    and other.owed.has(first)
 }
 
 // What matters most of a visit is which jumps would settle it. The rest decides which other visits
