@@ -2,7 +2,7 @@
 // Its arguments are the kind of logbook, the number of states and the number of notes.
 import histories { Observation, Posterior }
 import random
-import ../inputs/queues { insist, peak_memory, queue, saw, time_used, visited }
+import ../test/inputs/queues { insist, peak_memory, queue, saw, time_used, visited }
 
 // What a reader of README.md would count in a logbook.
 data Counts { size: Int, combinations: Int, times: Int }
