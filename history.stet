@@ -57,15 +57,7 @@ pub fn History.time_in(self, state: Str) -> Duration fails UnknownState {
   claim if succeeds { result.micros() == @micros_in(state) }
 
   if not @states.has(state) { fail UnknownState { name: state } }
-  var total = 0s
-  for index, stay in @stays {
-    // The total never exceeds the time that has passed, so it's never clamped.
-    invariant 0s <= total <= (if index == 0 { @start() } else { @stays[index - 1].end }) - @start()
-
-    if stay.state == state { total += stay.length() }
-  }
-
-  total
+  @total_in(state).time
 }
 
 // The stay that the history starts with counts as a visit.
@@ -78,6 +70,22 @@ pub fn History.visits_to(self, state: Str) -> Int fails UnknownState {
 }
 
 pub data Total { time: Duration, visits: Int }
+
+internal fn History.total_in(self, state: Str) -> Total {
+  claim result.time.micros() == @micros_in(state) and result.visits == @stays_in(state)
+
+  var time = 0s, visits = 0
+  for index, stay in @stays {
+    // The total never exceeds the time that has passed, so it's never clamped.
+    invariant 0s <= time <= (if index == 0 { @start() } else { @stays[index - 1].end }) - @start()
+
+    if stay.state != state { continue }
+    time += stay.length()
+    visits += 1
+  }
+
+  Total { time, visits }
+}
 
 // The time and the visits of each state that it's ever in, from one pass over the stays.
 internal fn History.totals(self) -> Map<Str, Total> {

@@ -177,10 +177,12 @@ pub fn Sample.ranges_for(self, state: Str, percent: Percent = default_percent) -
   claim if succeeds { result.describes(@histories, state, percent) }
   claim never panics
 
+  if not @inputs.model.states.has(state) { fail UnknownState { name: state } }
+  totals = @histories.map(history => history.total_in(state))
   StateRanges {
     state,
-    time: range_of(@histories.map(history => history.time_in(state)), percent),
-    visits: range_of(@histories.map(history => history.visits_to(state)), percent),
+    time: range_of(totals.map(total => total.time), percent),
+    visits: range_of(totals.map(total => total.visits), percent),
   }
 }
 
