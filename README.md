@@ -99,7 +99,7 @@ All states are equally likely at the period's start, so to give other starting o
 The states at the observations, and at a few points between them, are drawn by forward filtering and backward sampling. Each gap that has jumps is then halved until every jump has its time. During a `:throughout`, the jumps out of its states are dropped. During an `:at_some_time`, each state has two copies, for whether or not the visit is still owed. No draw is rejected, so rare evidence and very uneven rates cost nothing extra.
 
 - Times are whole microseconds, as a Moment's are, and a history jumps at most once in each. So a state has to last for more than a microsecond on average, and one that lasts for only a few is visibly rounded. Evidence that needs two jumps in one microsecond is impossible.
-- Seeds that differ by a small multiple of 8,709,371,129,873,690,708, modulo 2^64, draw the same histories at other positions. So count your seeds or pick them at random, and don't spread them out by multiplying by 0x9E3779B97F4A7C15, which is a quarter of that.
+- Seeds that differ by a small multiple of 8,709,371,129,873,690,708, modulo 2^64, draw the same histories at other positions. So count your seeds or pick them at random. Don't spread them out by multiplying by 0x9E3779B97F4A7C15, since every fourth would then be that far apart.
 - A Duration holds about 36,000 years, and a Moment about 18,000 on each side of 1970. Stet's arithmetic stops at those limits, so a `per` or a date that has reached one is refused. Write a slower rate with a small `times`: 50 failures in a billion hours is `times: 50e-9, per: 1h`. For a jump that never happens, give no rate, since `per: forever` means about 31 years.
 - Odds are kept as logarithms, so unlikely evidence never rounds to impossible. But the odds of each choice are only good to about the logarithm's size times 10^-16, which starts to show once a state has had to outlast 10^12 of its mean stays.
 - A history holds every jump, at about 60 bytes each, and a `Sample` holds every history. So 1,000 histories of two jumps an hour for ten years take 10 GB. `posterior.draw` lets you keep one at a time.
