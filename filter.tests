@@ -2,7 +2,7 @@
 // situations and jumps. So these tests compare the patterns.
 import random { Rng }
 import ./model { Rate }
-import ./tests/machine { at_some_time, day, entered, throughout }
+import ./support/observations { at_some_time, day, entered, throughout }
 
 const states: List<Text> = ["a", "b", "c", "d", "e"]
 

@@ -1,4 +1,4 @@
-import ./tests/machine { at_some_time, entered, saw, throughout }
+import ./support/observations { at_some_time, entered, saw, throughout }
 
 fn second(count: Int) -> Moment { Moment.from_seconds(count) }
 

@@ -1,14 +1,12 @@
-import ./tests/machine { at_some_time, day, machine, repairable, saw, throughout }
-
-fn hint(at: Moment, odds: [F64]) -> Observation {
-  Observation {
-    at,
-    seen: :likelihoods([("working", odds[0]), ("worn", odds[1]), ("broken", odds[2])]),
-  }
-}
+import ./support/models { machine, machine_states, repairable }
+import ./support/observations { at_some_time, day, hint, saw, throughout }
 
 test "the highest likelihood is the largest that's given, if every state is possible" {
-  observations = [saw("working", day(0)), hint(day(2), [0.1, 0.7, 0.2]), saw("broken", day(4))]
+  observations = [
+    saw("working", day(0)),
+    hint(machine_states, [0.1, 0.7, 0.2], day(2)),
+    saw("broken", day(4)),
+  ]
   expect Posterior(repairable(), observations).highest_likelihood(1) == Weight.of(0.7)
 }
 
@@ -21,7 +19,7 @@ test "the highest likelihood leaves out a state that other evidence rules out, e
     at_some_time(["worn"], day(3), day(4)),
   )
 
-  observations = [hint(day(2), [0.1, 0.2, 0.7]), no_breakdown]
+  observations = [hint(machine_states, [0.1, 0.2, 0.7], day(2)), no_breakdown]
   expect Posterior(machine(), observations).highest_likelihood(0) == Weight.of(0.2)
 }
 
@@ -30,7 +28,7 @@ test "the highest likelihood leaves out a state that's too late for a visit that
   observations = [
     throughout(["working", "broken"], day(0), day(2)),
     at_some_time(["worn"], day(0), day(4)),
-    hint(day(1), [0.1, 0.2, 0.7]),
+    hint(machine_states, [0.1, 0.2, 0.7], day(1)),
   ]
 
   expect Posterior(machine(), observations).highest_likelihood(2) == Weight.of(0.1)

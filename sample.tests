@@ -1,5 +1,6 @@
 import ./model { Model, Rate }
-import ./tests/machine { day, machine, saw }
+import ./support/models { machine }
+import ./support/observations { day, saw }
 
 fn breakdown() -> Posterior {
   Posterior(machine(), [saw("working", day(0)), saw("broken", day(4))])

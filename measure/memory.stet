@@ -2,7 +2,10 @@
 // Its arguments are the kind of logbook, the number of states and the number of notes.
 import histories { Observation, Posterior }
 import random
-import ../test/inputs/queues { insist, peak_memory, queue, saw, time_used, visited }
+import ../support/meters { peak_memory, time_used }
+import ../support/models { queue }
+import ../support/observations { at_some_time, day, entered, hour, saw }
+import ../support/scripts { insist }
 
 // What a reader of README.md would count in a logbook.
 data Counts { size: Int, combinations: Int, times: Int }
@@ -27,22 +30,19 @@ fn logbook_of(kind: Str, states: Size, count: Size) -> (List<Observation>, Count
   var rng = random.new(1)
   match kind {
     "sightings" => (
-      List.filled_by(count, hour => saw("{hour / 3 % states}", hour * 1h)),
+      List.filled_by(count, i => saw("{i / 3 % states}", hour(i))),
       Counts { size: states, combinations: 0, times: count },
     )
     "entries" => (
-      List.filled_by(count, day => Observation {
-        at: Moment.epoch() + day * 24h,
-        seen: :entered("{day % states}"),
-      }),
+      List.filled_by(count, i => entered("{i % states}", day(i))),
       Counts { size: 2 * states, combinations: 0, times: 2 * count },
     )
     "visits" => (
-      List.filled_by(count, day => visited("{day % states}", day * 24h, (day + 1) * 24h)),
+      List.filled_by(count, i => at_some_time(["{i % states}"], day(i), day(i + 1))),
       Counts { size: 2 * states, combinations: min(count, states), times: 2 * count },
     )
     "overlaps" => (
-      List.filled_by(count, day => visited("{rng.below(states)}", day * 24h, (day + 3) * 24h)),
+      List.filled_by(count, i => at_some_time(["{rng.below(states)}"], day(i), day(i + 3))),
       Counts { size: 8 * states, combinations: count, times: 2 * count },
     )
     else => panic("expected a kind of logbook")

@@ -1,10 +1,12 @@
 // Checks the ranges of 100,000 histories of 500 states, which is too slow for the gate. Build it
 // with `stet build slow/ranges.stet -o tmp/ranges`, and run `tmp/ranges`.
 import histories { Posterior, Range, Sample }
-import ../test/inputs/queues { insist, queue, saw }
+import ../support/models { queue }
+import ../support/observations { hour, saw }
+import ../support/scripts { insist }
 
 fn main() {
-  sample = Sample(Posterior(queue(500), [saw("100", 0s), saw("101", 4h)]), 100_000, 1)
+  sample = Sample(Posterior(queue(500), [saw("100", hour(0)), saw("101", hour(4))]), 100_000, 1)
   start = Clock.monotonic()
   ranges = sample.ranges()
   took = Clock.monotonic() - start

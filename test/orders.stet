@@ -1,7 +1,10 @@
 // Checks that a logbook takes about the same time and memory, in whichever order it's listed.
 import histories { Model, Observation, Posterior, Sample }
 import random
-import ./inputs/queues { insist, peak_memory, queue, time_used, visited }
+import ../support/meters { peak_memory, time_used }
+import ../support/models { queue }
+import ../support/observations { at_some_time, day }
+import ../support/scripts { insist }
 
 const lengths: List<Text> = ["0", "15", "29"]
 
@@ -10,12 +13,12 @@ const orders = [[0, 1, 2], [0, 2, 1], [1, 0, 2], [1, 2, 0], [2, 0, 1], [2, 1, 0]
 // A peak can't be reset, so the logbooks that need less memory go first.
 fn main() {
   model = queue(30)
-  expect_same_cost(model, six_days(_ => 0), six_days(day => day), 6)
+  expect_same_cost(model, six_days(_ => 0), six_days(number => number), 6)
 
   var rng = random.new(1), by_date = List<Observation>()
-  for day in 0..60 {
-    for hour, length in rng.sample(lengths, 3) {
-      by_date.push(visited(length, day * 24h + hour * 1h, (day + 1) * 24h))
+  for number in 0..60 {
+    for delay, length in rng.sample(lengths, 3) {
+      by_date.push(at_some_time([length], day(number) + delay * 1h, day(number + 1)))
     }
   }
 
@@ -25,9 +28,9 @@ fn main() {
 
 fn six_days(order_on: fn(Int) -> Int) -> List<Observation> {
   var logbook = List<Observation>()
-  for day in 0..6 {
-    for each in orders[order_on(day)] {
-      logbook.push(visited(lengths[each], day * 24h, (day + 1) * 24h))
+  for number in 0..6 {
+    for each in orders[order_on(number)] {
+      logbook.push(at_some_time([lengths[each]], day(number), day(number + 1)))
     }
   }
 
@@ -48,8 +51,8 @@ fn time_to_draw(model: Model, logbook: [Observation], days: Int) -> Duration {
   sample = Sample(Posterior(copy model, copy logbook), 10, 1)
   took = time_used() - start
   for history in sample.histories {
-    for day in 0..days {
-      midnight = Moment.epoch() + day * 24h
+    for number in 0..days {
+      midnight = day(number)
       stays = history.stays.filter(stay => stay.start < midnight + 24h and midnight < stay.end)
       insist(lengths.all(length => stays.any(stay => stay.state == length)), "each visit each day")
     }

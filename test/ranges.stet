@@ -1,6 +1,7 @@
 // Checks that the ranges of all the states take a few passes over a sample, and not one for each.
 import histories { Observation, Posterior, Sample }
-import ./inputs/queues { insist, queue }
+import ../support/models { queue }
+import ../support/scripts { insist }
 
 fn main() {
   model = queue(200)

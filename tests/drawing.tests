@@ -1,6 +1,7 @@
 import histories { Model, Observation, Posterior, Rate, Sample }
 import random
-import ./machine { day, machine, saw }
+import ../support/models { machine }
+import ../support/observations { day, saw }
 import ./odds { expect_mean, is_plausible, path_of }
 import ./rules { expect_sound }
 import ./worlds { World }

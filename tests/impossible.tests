@@ -1,5 +1,6 @@
 import histories { Observation, Posterior }
-import ./machine { day, machine, saw }
+import ../support/models { machine }
+import ../support/observations { day, saw }
 import ./worlds { World }
 
 test "evidence is refused just where listing every history finds none" (world: World) {

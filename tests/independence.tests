@@ -1,7 +1,8 @@
 // Samples whose seeds differ at any step have nothing to do with each other from then on.
 import histories { History, Observation, Posterior, Sample }
 import random
-import ./machine { at_some_time, day, repairable, saw, throughout }
+import ../support/models { repairable }
+import ../support/observations { at_some_time, day, saw, throughout }
 
 // Every history has two jumps or more, each at any of billions of moments, so none recurs by
 // chance.

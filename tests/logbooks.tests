@@ -2,7 +2,7 @@
 // and dates tie. What's possible in them, and how likely, comes from listing every history.
 import histories { History, Observation, Posterior, Sample }
 import random { Rng }
-import ./machine { at_some_time, entered, throughout }
+import ../support/observations { at_some_time, entered, hint, throughout }
 import ./odds { is_plausible, path_of }
 import ./rules { expect_sound, times_of }
 import ./worlds { Path, World, moment, states }
@@ -212,10 +212,6 @@ test "any small logbook is revised, note by note, just as listing every history 
   )
 }
 
-fn hint(tick: Int, odds: [F64]) -> Observation {
-  Observation { at: moment(tick), seen: :likelihoods(List.filled_by(3, i => (states[i], odds[i]))) }
-}
-
 test "a late hint keeps all that it can, whichever states a small logbook leaves possible" {
   var rng = random.new(1)
   for seed in 0..300 {
@@ -223,7 +219,8 @@ test "a late hint keeps all that it can, whichever states a small logbook leaves
     if logbook.verdict() is not :explained(_) { continue }
     var odds = [1.0, 3.0, 9.0]
     rng.shuffle(edit odds)
-    note = hint(rng.between(logbook.world().start(), logbook.world().end()), odds)
+    tick = rng.between(logbook.world().start(), logbook.world().end())
+    note = hint(states, odds, moment(tick))
     Logbook { ..logbook, observations: logbook.observations + [note] }.expect_revisions(
       logbook.observations.size,
       50,
@@ -236,13 +233,13 @@ test "the odds hold up over many histories, through revisions that all reuse the
   Logbook {
     jumps: [[0, 2, 1], [1, 0, 1], [2, 2, 0]],
     observations: [
-      hint(0, [1.0, 1.0, 1.0]),
-      hint(3, [1.0, 1.0, 1.0]),
-      hint(3, [1.0, 2.0, 4.0]),
-      hint(3, [1.0, 2.0, 4.0]),
+      hint(states, [1.0, 1.0, 1.0], moment(0)),
+      hint(states, [1.0, 1.0, 1.0], moment(3)),
+      hint(states, [1.0, 2.0, 4.0], moment(3)),
+      hint(states, [1.0, 2.0, 4.0], moment(3)),
       at_some_time(["a"], moment(0), moment(3)),
       throughout(["a", "c"], moment(1), moment(3)),
-      hint(1, [1.0, 9.0, 2.0]),
+      hint(states, [1.0, 9.0, 2.0], moment(1)),
       entered("c", moment(2)),
     ],
   }.expect_revisions(2, 20_000, 1)

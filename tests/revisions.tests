@@ -1,6 +1,7 @@
 // Revisions whose answers are known, of a machine that was working at day 0 and broken at day 4.
 import histories { History, Observation, Posterior, Revision, Sample }
-import ./machine { at_some_time, day, entered, repairable, saw, throughout }
+import ../support/models { repairable }
+import ../support/observations { at_some_time, day, entered, saw, throughout }
 import ./rules { expect_sound }
 
 const count = 10_000

@@ -1,6 +1,7 @@
 // Callers may have published what a seed gave them, so these histories must never change.
 import histories { Model, Observation, Posterior, Rate, Sample }
-import ./machine { at_some_time, day, entered, repairable, saw, throughout }
+import ../support/models { repairable }
+import ../support/observations { at_some_time, day, entered, saw, throughout }
 
 test "sightings give the same histories from a seed as they always have" {
   model = Model(

@@ -1,7 +1,7 @@
 // Logbooks whose answers are known, over days and years.
 import histories { History, Model, Observation, Posterior, Rate, Sample, Stay }
-import ../test/inputs/queues { queue }
-import ./machine { at_some_time, day, entered, repairable, saw, throughout }
+import ../support/models { queue, repairable }
+import ../support/observations { at_some_time, day, entered, saw, throughout }
 import ./rules { expect_sound }
 
 // Draws enough histories to check a share or a mean, and checks each against the rules.
