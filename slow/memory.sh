@@ -3,7 +3,7 @@
 # 3 GB, so the gate doesn't run it. Run it from the project's top.
 set -eu
 
-stet build measure/memory.stet -o tmp/memory
+stet build support/check_memory.stet -o tmp/memory
 tmp/memory overlaps 20 365
 tmp/memory visits 100 100
 tmp/memory sightings 200 50000

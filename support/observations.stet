@@ -1,6 +1,8 @@
 // Short ways to write times and observations.
 import histories { Observation }
 
+pub const year = 365 * 24h
+
 pub fn day(number: Int) -> Moment { Moment.epoch() + number * 24h }
 
 pub fn hour(number: Int) -> Moment { Moment.epoch() + number * 1h }

@@ -1,32 +1,22 @@
 import histories { Model, Observation, Posterior, Rate, Sample }
 import random
 import ../support/models { machine }
-import ../support/observations { day, saw }
-import ./odds { expect_mean, is_plausible, path_of }
-import ./rules { expect_sound }
-import ./worlds { World }
+import ../support/observations { day, saw, year }
+import ../support/odds { draw_many, expect_mean, expect_odds, is_plausible, path_of }
+import ../support/rules { expect_sound }
+import ../support/worlds { World }
 
-const year = 365 * 24h
-
-fn expect_exact_odds(world: World, draws: Int, seed: Int, tick: Duration = 1us) {
-  paths = world.explanations(tick)
+fn expect_fair_draws(world: World, draws: Int, seed: Int, tick: Duration = 1us) {
+  var rng = random.new(seed)
   posterior = Posterior(world.model(tick), world.observations(tick))
-  var rng = random.new(seed), counts = Map<List<Int>, Int>()
-  for _ in 0..draws { counts.increment(path_of(posterior.draw(edit rng), tick)) }
-
-  sum = paths.sum(path => path.weight)
-  for path in paths {
-    expect is_plausible(counts.swap_remove(path.states) else 0, F64(draws) * path.weight / sum)
-  }
-
-  expect counts.is_empty()  // Nothing was drawn that isn't an explanation.
+  expect_odds(draw_many(posterior, draws, edit rng), world.explanations(tick), tick)
 }
 
 test "in any small world, each history is drawn as often as it should be" (
   world: World,
   seed: Int,
 ) {
-  if world.first_impossible() is none { expect_exact_odds(world, 500, seed) }
+  if world.first_impossible() is none { expect_fair_draws(world, 500, seed) }
 }
 
 test "the odds hold up over many draws, with vague evidence at both ends and between" {
@@ -36,7 +26,7 @@ test "the odds hold up over many draws, with vague evidence at both ends and bet
     rest: [(6, :anything_but(0)), (each(1, 4), :likelihoods([1, 0, 2]))],
   }
 
-  expect_exact_odds(world, 50_000, 1)
+  expect_fair_draws(world, 50_000, 1)
 }
 
 test "the odds are those of unbroken time, whether a jump takes seconds or thousands of years" {
@@ -46,7 +36,7 @@ test "the odds are those of unbroken time, whether a jump takes seconds or thous
     rest: [(4, :anything_but(0)), (3, :likelihoods([1, 0, 2]))],
   }
 
-  expect_exact_odds(world, 10_000, 1, tick: each(1s, 24h, 3 * year, 200 * year, 3_000 * year))
+  expect_fair_draws(world, 10_000, 1, tick: each(1s, 24h, 3 * year, 200 * year, 3_000 * year))
 }
 
 test "histories keep the rules when a small world's gaps are stretched" (

@@ -1,7 +1,7 @@
 import histories { Observation, Posterior }
 import ../support/models { machine }
 import ../support/observations { day, saw }
-import ./worlds { World }
+import ../support/worlds { World }
 
 test "evidence is refused just where listing every history finds none" (world: World) {
   if world.first_impossible() is some(index) {

@@ -1,11 +1,11 @@
 // Small worlds with every kind of evidence, crowded into so few microseconds that stretches overlap
 // and dates tie. What's possible in them, and how likely, comes from listing every history.
-import histories { History, Observation, Posterior, Sample }
+import histories { Observation, Posterior, Sample }
 import random { Rng }
 import ../support/observations { at_some_time, entered, hint, throughout }
-import ./odds { is_plausible, path_of }
-import ./rules { expect_sound, times_of }
-import ./worlds { Path, World, moment, states }
+import ../support/odds { draw_many, expect_odds, path_of }
+import ../support/rules { expect_sound, times_of }
+import ../support/worlds { Path, World, moment, states }
 
 const last_tick = 5
 
@@ -100,9 +100,7 @@ fn Logbook.expect_right(self, draws: Int, edit rng: Rng) {
     :explained(paths) => {
       posterior = Posterior(model, @observations)
       expect_sound(posterior.draw(edit rng), posterior)
-      var drawn = List<History>()
-      for _ in 0..draws { drawn.push(posterior.draw(edit rng)) }
-      expect_odds(drawn, paths)
+      expect_odds(draw_many(posterior, draws, edit rng), paths)
     }
   }
 }
@@ -140,19 +138,6 @@ test "possible and impossible logbooks are both common, and each gets the right 
   }
 
   expect 125 <= possible <= 375
-}
-
-// Checks that some histories are just the listed paths, each about as often as it should be.
-fn expect_odds(drawn: [History], paths: [Path]) {
-  var counts = Map<List<Int>, Int>()
-  for history in drawn { counts.increment(path_of(history, 1us)) }
-
-  sum = paths.sum(path => path.weight)
-  for path in paths {
-    expect is_plausible(counts.swap_remove(path.states) else 0, F64(drawn.size) * path.weight / sum)
-  }
-
-  expect counts.is_empty()  // Nothing was drawn that isn't an explanation.
 }
 
 // Revises a sample of all but the last observation by that one. Returns none if it's refused.

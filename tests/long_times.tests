@@ -1,9 +1,7 @@
 // A Duration holds about 36,000 years, and a Moment about 18,000 on each side of 1970. A caller's
 // arithmetic stops at those limits without a word, so the package may be handed the wrong time.
 import histories { Model, Posterior, Rate, Sample, Stay }
-import ../support/observations { day, saw }
-
-const year = 365 * 24h
+import ../support/observations { day, saw, year }
 
 fn years_from_1970(years: Int) -> Moment { Moment.epoch() + years * year }
 

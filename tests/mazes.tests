@@ -3,7 +3,7 @@
 // them is worked out from the spec, a microsecond at a time.
 import histories { Model, Observation, Posterior, Rate }
 import random { Rng }
-import ./rules { expect_sound }
+import ../support/rules { expect_sound }
 
 data Maze { states: List<Text>, rates: List<Rate>, observations: List<Observation> }
 

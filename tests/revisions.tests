@@ -2,7 +2,7 @@
 import histories { History, Observation, Posterior, Revision, Sample }
 import ../support/models { repairable }
 import ../support/observations { at_some_time, day, entered, saw, throughout }
-import ./rules { expect_sound }
+import ../support/rules { expect_sound }
 
 const count = 10_000
 

@@ -2,7 +2,7 @@
 import histories { History, Model, Observation, Posterior, Rate, Sample, Stay }
 import ../support/models { queue, repairable }
 import ../support/observations { at_some_time, day, entered, saw, throughout }
-import ./rules { expect_sound }
+import ../support/rules { expect_sound }
 
 // Draws enough histories to check a share or a mean, and checks each against the rules.
 fn many_of(posterior: Posterior) -> List<History> {

@@ -1,6 +1,13 @@
+// Checks that histories are drawn as often as they should be.
 import histories { History, Posterior }
-import random
-import ./worlds
+import random { Rng }
+import ./worlds { Path }
+
+pub fn draw_many(posterior: Posterior, count: Int, edit rng: Rng) -> List<History> {
+  var drawn = List<History>()
+  for _ in 0..count { drawn.push(posterior.draw(edit rng)) }
+  drawn
+}
 
 // The state at each tick, read straight from the stays.
 pub fn path_of(history: History, tick: Duration) -> List<Int> {
@@ -25,10 +32,23 @@ pub fn is_plausible(count: Int, mean: F64) -> Bool {
   surprise < 24.0
 }
 
+// Checks that some histories are just the listed paths, each about as often as it should be.
+pub fn expect_odds(drawn: [History], paths: [Path], tick: Duration = 1us) {
+  var counts = Map<List<Int>, Int>()
+  for history in drawn { counts.increment(path_of(history, tick)) }
+
+  sum = paths.sum(path => path.weight)
+  for path in paths {
+    expect is_plausible(counts.swap_remove(path.states) else 0, F64(drawn.size) * path.weight / sum)
+  }
+
+  expect counts.is_empty()  // Nothing was drawn that isn't an explanation.
+}
+
 // Checks the mean of something over many histories, to within four standard errors.
 pub fn expect_mean(posterior: Posterior, expected: F64, measure: fn(History) -> F64) {
-  var rng = random.new(1), values = List<F64>()
-  for _ in 0..10_000 { values.push(measure(posterior.draw(edit rng))) }
+  var rng = random.new(1)
+  values = draw_many(posterior, 10_000, edit rng).map(measure)
   mean = values.sum() / 10_000.0
   variance = values.sum(value => (value - mean).powi(2)) / 10_000.0
   expect (mean - expected).abs() < 4.0 * (variance / 10_000.0).sqrt()

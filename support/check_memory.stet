@@ -1,5 +1,6 @@
 // Weighs one logbook of a queue, and checks README.md's rule of thumb against the peak memory.
 // Its arguments are the kind of logbook, the number of states and the number of notes.
+// test/memory.sh runs it on small logbooks, and slow/memory.sh on large ones.
 import histories { Observation, Posterior }
 import random
 import ../support/meters { peak_memory, time_used }

@@ -1,3 +1,4 @@
+// The rules that every history has to keep, written out apart from the package's claims.
 import histories { History, Observation, Posterior }
 
 // The times that an observation counts toward the period.
