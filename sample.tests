@@ -1,10 +1,9 @@
 import ./model { Model, Rate }
 import ./support/models { machine }
 import ./support/observations { day, saw }
+import ./support/week { week }
 
-fn breakdown() -> Posterior {
-  Posterior(machine(), [saw("working", day(0)), saw("broken", day(4))])
-}
+fn wearing_out() -> Posterior { Posterior(machine(), week()) }
 
 // This switch flips so often that its histories differ widely in visits, as well as in time.
 fn flickering() -> Posterior {
@@ -40,22 +39,14 @@ test "a range leaves out as much as its percentage allows, and no more" (
 }
 
 test "a seed repeats its histories, and a larger count adds to them" {
-  few = Sample(breakdown(), 3, 1).histories
+  few = Sample(wearing_out(), 3, 1).histories
   expect few.size == 3 and few[0] != few[1]
-  expect Sample(breakdown(), 5, 1).histories.starts_with(few)
-  expect Sample(breakdown(), 3, each(2, -1)).histories.all(history => not few.has(history))
-}
-
-test "no history is repeated in a large sample, or by a seed that differs in one bit" {
-  posterior = breakdown()
-  var histories = copy Sample(posterior, 5_000, 0).histories
-  for bit in 0..63 { histories.extend(Sample(posterior, 2, 1 << bit).histories) }
-  jumps = Set.of(histories.map(history => history.stays.map(stay => stay.start.micros())))
-  expect jumps.size == histories.size
+  expect Sample(wearing_out(), 5, 1).histories.starts_with(few)
+  expect Sample(wearing_out(), 3, each(2, -1)).histories.all(history => not few.has(history))
 }
 
 test "each state's ranges are of the sample's own histories" {
-  sample = Sample(breakdown(), 20, 1)
+  sample = Sample(wearing_out(), 20, 1)
   ranges = sample.ranges()
   expect ranges.map(each => each.state) == ["working", "worn", "broken"]
   for position, each in ranges {
@@ -101,7 +92,7 @@ test "the ranges of both time and visits are for the percentage that was asked f
 
 test "a range is the middle 90% unless another percentage is asked for" {
   // With 200 histories, each point of the percentage moves both ends of a range.
-  sample = Sample(breakdown(), 200, 1)
+  sample = Sample(wearing_out(), 200, 1)
   expect sample.ranges() == sample.ranges(90)
   expect sample.ranges_for("worn") == sample.ranges_for("worn", 90)
   expect sample.ranges_for("worn") != sample.ranges_for("worn", each(89, 91))

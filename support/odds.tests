@@ -53,3 +53,9 @@ pub fn expect_mean(posterior: Posterior, expected: F64, measure: fn(History) -> 
   variance = values.sum(value => (value - mean).powi(2)) / 10_000.0
   expect (mean - expected).abs() < 4.0 * (variance / 10_000.0).sqrt()
 }
+
+// The answer is rounded to one decimal place, and the share may be off by four standard errors.
+pub fn expect_percent(part: Int, whole: Int, percent: F64) {
+  error = (percent * (100.0 - percent) / F64(whole)).sqrt()
+  expect (100.0 * F64(part) / F64(whole) - percent).abs() < 0.05 + 4.0 * error
+}

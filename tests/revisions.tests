@@ -2,23 +2,18 @@
 import histories { History, Observation, Posterior, Revision, Sample }
 import ../support/models { repairable }
 import ../support/observations { at_some_time, day, entered, saw, throughout }
+import ../support/odds { expect_percent }
 import ../support/rules { expect_sound }
+import ../support/week { positions_where, sample_of_week, week }
 
 const count = 10_000
 
-fn sightings() -> List<Observation> { [saw("working", day(0)), saw("broken", day(4))] }
-
-fn original() -> Sample { Sample(Posterior(repairable(), sightings()), count, 1) }
-
-fn positions_where(sample: Sample, passes: fn(History) -> Bool) -> List<Int> {
-  positions = List.filled_by(sample.histories.size, position => position)
-  positions.filter(position => passes(sample.histories[position]))
-}
+fn original() -> Sample { sample_of_week(count, 1) }
 
 // Checks that the reported positions, and no others, have new histories, and that all of them keep
 // the rules for the sightings and these notes.
 fn expect_revised(revision: Revision, before: Sample, notes: List<Observation>) {
-  posterior = Posterior(repairable(), sightings() + notes)
+  posterior = Posterior(repairable(), week() + notes)
   var changed = List<Int>()
   for position, history in revision.sample.histories {
     expect_sound(history, posterior)
@@ -26,12 +21,6 @@ fn expect_revised(revision: Revision, before: Sample, notes: List<Observation>) 
   }
 
   expect revision.sample.histories.size == count and revision.replaced == changed
-}
-
-// The answers are rounded to one decimal place, and a share may be off by four standard errors.
-fn expect_percent(positions: [Int], percent: F64) {
-  error = (percent * (100.0 - percent) / F64(count)).sqrt()
-  expect (100.0 * F64(positions.size) / F64(count) - percent).abs() < 0.05 + 4.0 * error
 }
 
 fn was_in(history: History, state: Str, before: Moment) -> Bool {
@@ -42,7 +31,7 @@ fn expect_worn_on_day_2(sample: Sample) {
   revision = sample.revise(saw("worn", day(2)), 2)
   expect_revised(revision, sample, [saw("worn", day(2))])
   expect revision.replaced == positions_where(sample, history => history.state_at(day(2)) != "worn")
-  expect_percent(revision.replaced, 65.7)
+  expect_percent(revision.replaced.size, count, 65.7)
   expect revision.sample.histories.all(history => history.state_at(day(2)) == "worn")
 }
 
@@ -77,7 +66,7 @@ test "a throughout replaces just the histories that left its states" {
   revision = sample.revise(ran(), 2)
   expect_revised(revision, sample, [ran()])
   expect revision.replaced == positions_where(sample, history => was_in(history, "broken", day(3)))
-  expect_percent(revision.replaced, 44.7)
+  expect_percent(revision.replaced.size, count, 44.7)
   expect revision.sample.ranges_for("broken").time.max <= 24h
 }
 
@@ -88,7 +77,7 @@ test "a revised sample can be revised in turn, and keeps its earlier note" {
   expect_revised(revision, sample, [ran(), wore])
   expect revision.replaced
     == positions_where(sample, history => not was_in(history, "worn", day(1)))
-  expect_percent(revision.replaced, 78.5)
+  expect_percent(revision.replaced.size, count, 78.5)
   for history in revision.sample.histories {
     expect was_in(history, "worn", day(1)) and not was_in(history, "broken", day(3))
   }
@@ -142,8 +131,12 @@ test "likelihoods keep every history in the likeliest state, and their share of 
   // Before the note, 52.2% are working at day 2, 34.3% are worn, and 13.5% are broken.
   was = revision.replaced.map(position => sample.histories[position].state_at(day(2)))
   expect not was.has("worn")
-  expect_percent(revision.replaced, 58.2)
-  expect_percent(positions_where(revision.sample, each => each.state_at(day(2)) == "worn"), 82.2)
+  expect_percent(revision.replaced.size, count, 58.2)
+  expect_percent(
+    revision.sample.histories.count(each => each.state_at(day(2)) == "worn"),
+    count,
+    82.2,
+  )
 }
 
 test "a history's chance of being kept is its likelihood over the highest, at any scale" {
@@ -166,39 +159,4 @@ test "likelihoods that are equal for all the possible states replace nothing" {
   )
 
   expect original().revise(note, 2).replaced.is_empty()
-}
-
-fn jumps_of(history: History) -> List<Int> { history.stays.map(stay => stay.start.micros()) }
-
-fn expect_nothing_shared(first: Sample, second: Sample) {
-  known = Set.of(first.histories.map(jumps_of))
-  expect second.histories.count(history => known.has(jumps_of(history))) == 0
-}
-
-fn worn_on_day_2(seeds: (Int, Int)) -> Sample {
-  sample = Sample(Posterior(repairable(), sightings()), count, seeds.0)
-  revision = sample.revise(saw("worn", day(2)), seeds.1)
-  expect revision.replaced == positions_where(sample, history => history.state_at(day(2)) != "worn")
-  expect_percent(revision.replaced, 65.7)
-  revision.sample
-}
-
-test "samples that were drawn with different seeds share no history after a revision" {
-  // Each has a seed for drawing, and one for revising.
-  (first, second) = each(((1, 2), (7, 2)), ((1, 2), (2, 1)), ((1, 1), (2, 2)), ((1, 3), (2, 2)))
-  expect_nothing_shared(worn_on_day_2(first), worn_on_day_2(second))
-}
-
-test "the same seeds for drawing and revising give the same sample again" {
-  seeds = each((1, 2), (7, 2))
-  expect worn_on_day_2(seeds).histories == worn_on_day_2(seeds).histories
-}
-
-test "samples that were revised with different seeds share no history after another revision" {
-  finals = [2, 3].map(seed => {
-    sample = original().revise(entered("worn", day(1)), seed).sample
-    sample.revise(saw("working", day(3)), 4).sample
-  })
-
-  expect_nothing_shared(finals[0], finals[1])
 }

@@ -23,7 +23,7 @@ fn expect_hours(drawn: [History], state: Str, hours: F64) {
   expect_near(drawn.map(history => history.time_in(state).float_seconds() / 3600.0), hours)
 }
 
-fn expect_percent(drawn: [History], state: Str, at: Moment, percent: F64) {
+fn expect_in_state(drawn: [History], state: Str, at: Moment, percent: F64) {
   expect_near(
     drawn.map(history => if history.state_at(at) == state { 100.0 } else { 0.0 }),
     percent,
@@ -61,8 +61,8 @@ test "a machine that was broken at some time in a day may have been so already, 
     at_some_time(["broken"], day(1), day(2)),
   ]
   drawn = many_of(Posterior(repairable(), logbook))
-  expect_percent(drawn, "broken", day(1), 28.1)
-  expect_percent(drawn, "broken", day(2), 55.9)
+  expect_in_state(drawn, "broken", day(1), 28.1)
+  expect_in_state(drawn, "broken", day(2), 55.9)
   expect_hours(drawn, "broken", 23.3)
 }
 
@@ -140,7 +140,7 @@ test "a machine that ran for four days and then broke was worn just before" {
   }
 
   expect_hours(drawn, "worn", 31.1)
-  expect_percent(drawn, "worn", day(2), 25.2)
+  expect_in_state(drawn, "worn", day(2), 25.2)
 }
 
 test "an entry favors the states that jump to it fastest, and an earlier start changes that" {
@@ -154,12 +154,12 @@ test "an entry favors the states that jump to it fastest, and an earlier start c
 
   sudden = many_of(Posterior(model, [entered("dead", day(1))]))
   expect sudden[0].start() == day(1) - 1us and sudden[0].end() == day(1)
-  expect_percent(sudden, "severe", day(1) - 1us, 75.0)
+  expect_in_state(sudden, "severe", day(1) - 1us, 75.0)
 
   slow =
     many_of(Posterior(model, [entered("dead", day(1)), Observation { at: day(0), seen: :nothing }]))
   expect slow[0].start() == day(0) and slow[0].end() == day(1)
-  expect_percent(slow, "severe", day(0), 28.9)
+  expect_in_state(slow, "severe", day(0), 28.9)
 }
 
 test "an entry can end a throughout, but only by a permitted jump" {
