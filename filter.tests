@@ -1,24 +1,9 @@
 // Nearly all the cost of a logbook is in its ladders, and one is made for each different pattern of
 // situations and jumps. So these tests compare the patterns.
-import random { Rng }
-import ./model { Rate }
-import ./support/observations { at_some_time, day, entered, throughout }
-
-const states: List<Text> = ["a", "b", "c", "d", "e"]
-
-// Every jump is permitted, so that most logbooks are possible.
-fn open_model() -> Model {
-  var rates = List<Rate>()
-  for from in states {
-    for to in states {
-      if from != to { rates.push(Rate { from, to, per: 10us }) }
-    }
-  }
-
-  Model(states, rates)
-}
-
-fn tick(number: Int) -> Moment { day(0) + number * 1us }
+import random
+import ./support/observations { at_some_time, throughout }
+import ./support/overlaps { open_model, overlapping_logbook, states }
+import ./support/worlds { moment }
 
 data Pattern { states: List<Int>, links: List<List<Bool>> }
 
@@ -37,29 +22,9 @@ fn patterns(observations: [Observation], counts: fn(Stage) -> Bool) -> Map<Momen
   found
 }
 
-fn some_states(edit rng: Rng) -> List<Text> { rng.sample(states, Size(1 + rng.below(3))) }
-
-// Three series of visits overlap each other, and often start or end together.
-fn random_logbook(edit rng: Rng) -> List<Observation> {
-  var logbook = List<Observation>()
-  for _ in 0..3 {
-    var end = 0
-    for _ in 0..3 {
-      start = end + 4 * rng.below(2)
-      end = start + 4 * (1 + rng.below(3))
-      logbook.push(at_some_time(some_states(edit rng), tick(start), tick(end)))
-    }
-  }
-
-  start = 2 * rng.below(12)
-  logbook.push(throughout(rng.sample(states, 4), tick(start), tick(start + 1 + rng.below(12))))
-  logbook.push(entered(states[rng.below(5)], tick(rng.below(30))))
-  logbook
-}
-
 test "each leg of any logbook needs the same ladder, however the list is shuffled" (seed: Int) {
   var rng = random.new(seed)
-  logbook = random_logbook(edit rng)
+  logbook = overlapping_logbook(edit rng)
   shuffled = rng.sample(logbook, logbook.size)
 
   // An entry's ladder has just one level, and may follow the list, so that seeds keep their
@@ -79,11 +44,13 @@ test "visits that come up again share a ladder, whichever starts first or is lis
   var rng = random.new(seed)
 
   // The first two states are ruled out, so it's no matter whether a note lists them.
-  var logbook: List<Observation> = [throughout(copy states[2..], tick(0), tick(101))]
+  var logbook: List<Observation> = [throughout(copy states[2..], moment(0), moment(101))]
   for start in 0..100 by 20 {
     for delay, state in rng.sample(states[2..], 3) {
       names = [state] + rng.sample(states[..2], Size(rng.below(3)))
-      logbook.push(at_some_time(rng.sample(names, 3), tick(start + 3 * delay), tick(start + 20)))
+      logbook.push(
+        at_some_time(rng.sample(names, 3), moment(start + 3 * delay), moment(start + 20))
+      )
     }
   }
 

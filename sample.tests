@@ -1,6 +1,6 @@
 import ./model { Model, Rate }
-import ./support/models { machine }
-import ./support/observations { day, saw }
+import ./support/models { machine, repairable }
+import ./support/observations { day, entered, saw, throughout }
 import ./support/week { week }
 
 fn wearing_out() -> Posterior { Posterior(machine(), week()) }
@@ -103,6 +103,30 @@ test "a state that no history visits has ranges of zero, and a misspelled one ha
   working = sample.ranges_for("working")
   expect working.time.max == 0s and working.visits.max == 0
   expect sample.ranges_for("wroking") fails UnknownState { name: "wroking" }
+}
+
+fn only<T: Copy>(value: T) -> Range<T> {
+  Range { min: value, low: value, median: value, high: value, max: value }
+}
+
+test "a state that's entered at the very end has a visit, but no time" {
+  logbook = [
+    saw("working", day(0)),
+    throughout(["working", "worn"], day(0), day(4)),
+    entered("broken", day(4)),
+  ]
+
+  sample = Sample(Posterior(repairable(), logbook), 100, 1)
+  broken = StateRanges { state: "broken", time: only(0s), visits: only(1) }
+  expect sample.ranges_for("broken") == broken and sample.ranges()[2] == broken
+}
+
+test "a period of one moment has no time in any state, and a visit to the one that was seen" {
+  sample = Sample(Posterior(repairable(), [saw("worn", day(3))]), 100, 1)
+  for position, (state, visits) in [("working", 0), ("worn", 1), ("broken", 0)] {
+    expected = StateRanges { state, time: only(0s), visits: only(visits) }
+    expect sample.ranges_for(state) == expected and sample.ranges()[position] == expected
+  }
 }
 
 type StateCount = Int where 1 <= it <= 16

@@ -1,7 +1,8 @@
 // A Duration holds about 36,000 years, and a Moment about 18,000 on each side of 1970. A caller's
 // arithmetic stops at those limits without a word, so the package may be handed the wrong time.
-import histories { Model, Posterior, Rate, Sample, Stay }
+import histories { Model, Observation, Posterior, Rate, Sample, Stay }
 import ../support/observations { day, saw, year }
+import ../support/odds { expect_percent }
 
 fn years_from_1970(years: Int) -> Moment { Moment.epoch() + years * year }
 
@@ -18,6 +19,15 @@ fn climate() -> Model {
 test "a rate in each billion hours is refused, since a Duration can't hold them" {
   rate = Rate { from: "working", to: "broken", times: 1000.0, per: 1_000_000_000 * 1h }
   expect Model(["working", "broken"], [rate]) fails :per_too_long(0)
+}
+
+test "a rate of once per `forever` is a real one, of once in about 31 years" {
+  model = Model(["a", "b"], [Rate { from: "a", to: "b", per: forever }])
+  expect model.permits("a", "b")
+
+  observations = [saw("a", day(0)), Observation { at: day(3_650), seen: :nothing }]
+  drawn = Sample(Posterior(model, observations), 10_000, 1).histories
+  expect_percent(drawn.count(history => history.stays.size == 2), drawn.size, 27.0)
 }
 
 test "dates that are too early for a Moment aren't mistaken for one moment" {

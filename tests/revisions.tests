@@ -1,7 +1,7 @@
 // Revisions whose answers are known, of a machine that was working at day 0 and broken at day 4.
 import histories { History, Observation, Posterior, Revision, Sample }
 import ../support/models { repairable }
-import ../support/observations { at_some_time, day, entered, saw, throughout }
+import ../support/observations { at_some_time, day, entered, hint, saw, throughout }
 import ../support/odds { expect_percent }
 import ../support/rules { expect_sound }
 import ../support/week { positions_where, sample_of_week, week }
@@ -159,4 +159,27 @@ test "likelihoods that are equal for all the possible states replace nothing" {
   )
 
   expect original().revise(note, 2).replaced.is_empty()
+}
+
+test "likelihoods that are given twice count as two readings" {
+  rattle = hint(["working", "worn"], [0.1, 0.7], day(2))
+  sample = Sample(Posterior(repairable(), week() + [rattle]), count, 1)
+  working = positions_where(sample, history => history.state_at(day(2)) == "working")
+  expect_percent(working.size, count, 17.8)
+
+  revision = sample.revise(rattle, 2)
+  expect_revised(revision, sample, [rattle, rattle])
+  expect_percent(revision.replaced.size, count, 15.3)
+  expect Set.of(working).has_all(Set.of(revision.replaced))
+  still_working = positions_where(revision.sample, each => each.state_at(day(2)) == "working")
+  expect_percent(still_working.size, count, 3.0)
+}
+
+test "copies of an at-some-time replace nothing, but a fourth is too many, and names the first" {
+  wore = at_some_time(["worn"], day(0), day(1))
+  second = sample_of_week(100, 1).revise(wore, 2).sample.revise(wore, 3)
+  third = second.sample.revise(wore, 4)
+  expect second.replaced.is_empty() and third.replaced.is_empty()
+  expect third.sample.revise(wore, 5) fails :too_many_open(2)
+  expect third.sample.revise(at_some_time(["worn"], day(1), day(2)), 5) succeeds
 }

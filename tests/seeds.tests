@@ -1,7 +1,16 @@
 // Callers may have published what a seed gave them, so these histories must never change.
 import histories { Model, Observation, Posterior, Rate, Sample }
-import ../support/models { repairable }
-import ../support/observations { at_some_time, day, entered, saw, throughout }
+import random
+import ../support/models { machine_states, repairable }
+import ../support/observations { at_some_time, day, entered, hint, saw, throughout }
+import ../support/overlaps { open_model, overlapping_logbook }
+import ../support/week { sample_of_week }
+
+// The number of stays in all the histories, and the sum of their starts.
+fn fingerprint(sample: Sample) -> (Int, Int) {
+  stays = sample.histories.flat_map(history => history.stays)
+  (stays.size, stays.sum(stay => stay.start.micros()))
+}
 
 test "sightings give the same histories from a seed as they always have" {
   model = Model(
@@ -50,9 +59,50 @@ test "stretches and entries give the same histories too, if no two visits overla
   ]
 
   totals = [logbook, logbook.reversed()].map(notes => {
-    histories = Sample(Posterior(repairable(), notes), 200, 7).histories
-    histories.sum(history => history.stays.sum(stay => stay.start.micros()))
+    fingerprint(Sample(Posterior(repairable(), notes), 200, 7)).1
   })
 
   expect totals == [91_815_077_618_947, 91_140_692_142_154]
+}
+
+test "overlapping notes give the same histories too, in either order" {
+  logbook: List<Observation> = [
+    saw("working", day(0)),
+    at_some_time(["broken"], day(0), day(2)),
+    at_some_time(["worn"], day(1), day(3)),
+    at_some_time(["working"], day(1), day(2)),
+  ]
+
+  posterior = Posterior(repairable(), each(logbook, logbook.reversed()))
+  expect fingerprint(Sample(posterior, 10, 1)) == (48, 4_902_500_424_098)
+}
+
+test "generated logbooks with many overlaps give the same histories too" {
+  var rng = random.new(1), prints = List<(Int, Int)>()
+  model = open_model()
+  for seed in 0..100 {
+    logbook = overlapping_logbook(edit rng)
+    posterior = Posterior(model, rng.sample(logbook, logbook.size)) catch :impossible(_) {
+      continue
+    }
+
+    prints.push(fingerprint(Sample(posterior, 10, seed)))
+  }
+
+  expect prints.size == 88
+  expect prints.sum(each => each.0) == 14_772 and prints.sum(each => each.1) == 260_084
+}
+
+test "a series of revisions gives the same histories too" {
+  first = sample_of_week(10, 1).revise(saw("worn", day(2)), 2)
+  expect first.replaced == [0, 1, 3, 4, 5, 7, 8]
+
+  second = first.sample.revise(hint(machine_states, [0.1, 0.7, 0.2], day(3)), 2)
+  expect second.replaced == [4]
+  expect fingerprint(second.sample) == (39, 5_593_732_774_964)
+}
+
+test "the rare pair of seeds that README.md warns of still share their histories" {
+  (first, second) = (sample_of_week(10, 1), sample_of_week(10, 8_709_371_129_873_690_709))
+  expect second.histories[..9] == first.histories[1..]
 }
