@@ -38,7 +38,7 @@ test "each leg of any logbook needs the same ladder, however the list is shuffle
   expect patterns(shuffled, during => during.leg.end != entry) == expected
 }
 
-test "visits that come up again share a ladder, whichever starts first or is listed first" (
+test "windows that come up again share a ladder, whichever starts first or is listed first" (
   seed: Int,
 ) {
   var rng = random.new(seed)

@@ -1,4 +1,4 @@
-// Splits the period into legs, in each of which the stretches ask the same of every jump.
+// Splits the period into legs, in each of which the observations ask the same of every jump.
 import ./observation { Observation }
 
 // A leg has the jumps after its start, up to and including any at its end.
@@ -13,15 +13,15 @@ pub data Leg {
 
 pub fn Leg.length(self) -> Duration { @end - @start }
 
-// The first leg lasts until the first stretch starts, which may be no time at all. If there are no
-// stretches, it's the only one.
+// The first leg lasts until the first stretch or entry starts, which may be no time at all. If
+// there are none, it's the only leg.
 pub fn split(observations: [Observation], states: [Text]) -> List<Leg> {
   require not observations.is_empty()
   proved require observation.run_forward(observations)
   claim cover(result, observations, states)
 
   var start = observations.map(each => each.start()).min() else panic("there are some")
-  stretches = stretches_by_start(observations)
+  by_start = stretches_and_entries(observations)
   var legs = List<Leg>(), barred_until = states.map(_ => start), begun = 0
   ends = ends_of_legs(observations)
   spec first = start
@@ -33,22 +33,22 @@ pub fn split(observations: [Observation], states: [Text]) -> List<Leg> {
         and each.fits(observations, states)
     }
 
-    invariant 0 <= begun <= stretches.size
-    invariant every k, index in stretches { (k < begun) == (observations[index].start() < start) }
-    invariant are_barred(barred_until, stretches, begun, observations, states, first)
+    invariant 0 <= begun <= by_start.size
+    invariant every k, index in by_start { (k < begun) == (observations[index].start() < start) }
+    invariant are_barred(barred_until, by_start, begun, observations, states, first)
 
     var debts = List<Int>()
     spec earlier = begun
-    while begun < stretches.size and observations[stretches[begun]].start() < end {
-      invariant earlier <= begun <= stretches.size
-      invariant every k in 0..begun { observations[stretches[k]].start() < end }
-      invariant are_barred(barred_until, stretches, begun, observations, states, first)
+    while begun < by_start.size and observations[by_start[begun]].start() < end {
+      invariant earlier <= begun <= by_start.size
+      invariant every k in 0..begun { observations[by_start[k]].start() < end }
+      invariant are_barred(barred_until, by_start, begun, observations, states, first)
       invariant every index: Int {
         debts.has(index)
-          == any k in earlier..begun { stretches[k] == index and observations[index].is_debt() }
+          == any k in earlier..begun { by_start[k] == index and observations[index].is_debt() }
       }
 
-      index = stretches[begun]
+      index = by_start[begun]
       bar(edit barred_until, observations[index], states)
       if observations[index].is_debt() { debts.push(index) }
       begun += 1
@@ -61,13 +61,14 @@ pub fn split(observations: [Observation], states: [Text]) -> List<Leg> {
   legs
 }
 
-fn stretches_by_start(observations: [Observation]) -> List<Int> {
+// Their positions, in order of their starts.
+fn stretches_and_entries(observations: [Observation]) -> List<Int> {
   claim every index in result {
-    0 <= index < observations.size and observations[index].is_stretch()
+    0 <= index < observations.size and observations[index].is_stretch_or_entry()
   }
 
   claim every index, each in observations {
-    if each.is_stretch() { result.has(index) }
+    if each.is_stretch_or_entry() { result.has(index) }
   }
 
   claim every j in 0..result.size {
@@ -77,9 +78,9 @@ fn stretches_by_start(observations: [Observation]) -> List<Int> {
   }
 
   indexes = List.filled_by(observations.size, index => index)
-  stretches = indexes.filter(index => observations[index].is_stretch())
-  starts = stretches.map(index => observations[index].start())
-  starts.sorted_indexes((a, b) => a < b).map(position => stretches[position])
+  found = indexes.filter(index => observations[index].is_stretch_or_entry())
+  starts = found.map(index => observations[index].start())
+  starts.sorted_indexes((a, b) => a < b).map(position => found[position])
 }
 
 fn ends_of_legs(observations: [Observation]) -> List<Moment> {
@@ -90,7 +91,7 @@ fn ends_of_legs(observations: [Observation]) -> List<Moment> {
   }
 
   claim every each in observations {
-    if each.is_stretch() {
+    if each.is_stretch_or_entry() {
       result.has(each.start()) and result.has(each.end() - 1us) and result.has(each.end())
     }
   }
@@ -104,7 +105,7 @@ fn ends_of_legs(observations: [Observation]) -> List<Moment> {
   var ends: List<Moment> = [observations.map(each => each.end()).max() else panic("there are some")]
   for each in observations {
     // A stretch doesn't include its end, so a jump at that moment has a leg to itself.
-    if each.is_stretch() { ends.extend([each.start(), each.end() - 1us, each.end()]) }
+    if each.is_stretch_or_entry() { ends.extend([each.start(), each.end() - 1us, each.end()]) }
   }
 
   ends.sort()
@@ -113,18 +114,18 @@ fn ends_of_legs(observations: [Observation]) -> List<Moment> {
 }
 
 // Keeps the system out of the states that a "throughout" leaves out, until that ends.
-fn bar(edit barred_until: List<Moment>, stretch: Observation, states: [Text]) {
+fn bar(edit barred_until: List<Moment>, note: Observation, states: [Text]) {
   require barred_until.size == states.size
   claim barred_until.size == states.size and every position, state in states {
     barred_until[position]
-      == if stretch.leaves_out(state) {
-        max((old barred_until)[position], stretch.end())
+      == if note.leaves_out(state) {
+        max((old barred_until)[position], note.end())
       } else {
         (old barred_until)[position]
       }
   }
 
-  :throughout(names, until) = stretch.seen else return
+  :throughout(names, until) = note.seen else return
   for position, state in states {
     if not names.has(state) { barred_until[position] = max(barred_until[position], until) }
   }
@@ -136,7 +137,7 @@ fn bar(edit barred_until: List<Moment>, stretch: Observation, states: [Text]) {
 pub spec fn Leg.fits(self, observations: [Observation], states: [Text]) -> Bool {
   @start <= @end
     and (every each in observations {
-      if each.is_stretch() {
+      if each.is_stretch_or_entry() {
         not (@straddles(each.start()) or @straddles(each.end() - 1us) or @straddles(each.end()))
       }
     })
@@ -168,30 +169,31 @@ pub spec fn cover(legs: [Leg], observations: [Observation], states: [Text]) -> B
 
 pub spec fn Leg.is_first(self, observations: [Observation]) -> Bool {
   observation.is_start(@start, observations) and every each in observations {
-    if each.is_stretch() { @end <= each.start() }
+    if each.is_stretch_or_entry() { @end <= each.start() }
   }
 }
 
-// Whether each state is barred until the latest end of the first few stretches that leave it out.
+// Whether each state is barred until the latest end of the first few in `by_start` that leave it
+// out.
 spec fn are_barred(
   barred_until: [Moment],
-  stretches: [Int],
+  by_start: [Int],
   count: Int,
   observations: [Observation],
   states: [Text],
   first: Moment,
 ) -> Bool {
-  require 0 <= count <= stretches.size, every index in stretches { 0 <= index < observations.size }
+  require 0 <= count <= by_start.size, every index in by_start { 0 <= index < observations.size }
 
   barred_until.size == states.size and every position, state in states {
     (every k in 0..count {
-      if observations[stretches[k]].leaves_out(state) {
-        observations[stretches[k]].end() <= barred_until[position]
+      if observations[by_start[k]].leaves_out(state) {
+        observations[by_start[k]].end() <= barred_until[position]
       }
     })
       and (barred_until[position] == first or any k in 0..count {
-        observations[stretches[k]].leaves_out(state)
-          and observations[stretches[k]].end() == barred_until[position]
+        observations[by_start[k]].leaves_out(state)
+          and observations[by_start[k]].end() == barred_until[position]
       })
   }
 }

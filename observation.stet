@@ -21,8 +21,9 @@ pub type Evidence =
   // It jumped into this state, from another, at exactly that moment.
   | entered(Text)
 
-// How many "at some time" stretches may include one moment. Each doubles the states to be weighed.
-const max_open_visits = 3
+// A window is an "at some time" note, and this many may include one moment. Each doubles the states
+// to be weighed.
+const max_open_windows = 3
 
 const farthest_from_epoch = (1 << 59) * 1us
 
@@ -91,8 +92,10 @@ internal fn Observation.date(self) -> Moment {
   if @seen is :at_some_time(_, until) { until } else { @at }
 }
 
-// Whether it's about more than one moment, as an entry is too.
-internal fn Observation.is_stretch(self) -> Bool { @seen is :throughout(_, _) or @is_debt() }
+// Whether it's about more than one moment, and so has a say in the jumps between waypoints.
+internal fn Observation.is_stretch_or_entry(self) -> Bool {
+  @seen is :throughout(_, _) or @is_debt()
+}
 
 // Whether it calls for something to happen by its date. That's owed from its start until it does.
 internal fn Observation.is_debt(self) -> Bool { @seen is :at_some_time(_, _) | :entered(_) }
@@ -171,9 +174,9 @@ fn first_crowded(observations: [Observation]) -> Int? {
     none => every index in 0..observations.size { not is_crowded(observations, index) }
   }
 
-  visits = observations.filter(each => each.seen is :at_some_time(_, _))
-  starts = visits.map(each => each.at).sorted()
-  ends = visits.map(each => each.end()).sorted()
+  windows = observations.filter(each => each.seen is :at_some_time(_, _))
+  starts = windows.map(each => each.at).sorted()
+  ends = windows.map(each => each.end()).sorted()
   var first: Int? = none
   for index, each in observations {
     invariant if first is some(earlier) { earlier < index and is_crowded(observations, earlier) }
@@ -187,7 +190,9 @@ fn first_crowded(observations: [Observation]) -> Int? {
     if each.seen is not :at_some_time(_, _) { continue }
     if first is some(earlier) and observations[earlier].at <= each.at { continue }
     proof open_are_started_less_ended(observations, starts, ends, each.at)
-    if count_up_to(starts, each.at) - count_up_to(ends, each.at) > max_open_visits { first = index }
+    if count_up_to(starts, each.at) - count_up_to(ends, each.at) > max_open_windows {
+      first = index
+    }
   }
 
   first
@@ -247,12 +252,12 @@ pub spec fn Observation.is_well_formed(self, states: [Text]) -> Bool {
 // Whether the observation at a position is an "at some time" that starts while three others are
 // open, which makes four with itself.
 pub spec fn is_crowded(observations: [Observation], index: Int) -> Bool {
-  observations.get(index) is some(visit)
-    and visit.seen is :at_some_time(_, _)
-    and visits_open(observations, visit.at) >= 4
+  observations.get(index) is some(window)
+    and window.seen is :at_some_time(_, _)
+    and windows_open(observations, window.at) >= 4
 }
 
-pub spec fn visits_open(observations: [Observation], at: Moment) -> Int {
+pub spec fn windows_open(observations: [Observation], at: Moment) -> Int {
   observations.count(each => each.seen is :at_some_time(_, until) and each.at <= at < until)
 }
 
@@ -262,10 +267,10 @@ pub spec fn is_first_crowded(observations: [Observation], index: Int) -> Bool {
   }
 }
 
-// Whether each stretch ends after it starts, as it does if it's well formed.
+// Whether each stretch or entry ends after it starts, as it does if it's well formed.
 pub spec fn run_forward(observations: [Observation]) -> Bool {
   every each in observations {
-    if each.is_stretch() { each.start() < each.end() }
+    if each.is_stretch_or_entry() { each.start() < each.end() }
   }
 }
 

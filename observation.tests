@@ -74,23 +74,23 @@ test "neither an entry nor the microsecond before it can be the first Moment or 
   check([Observation { ..entry, at: each(first + 2us, last - 1us) }], states)
 }
 
-fn visits(stretches: [(Int, Int)]) -> List<Observation> {
+fn windows(stretches: [(Int, Int)]) -> List<Observation> {
   stretches.map(((start, end)) => Observation {
     at: Moment.from_seconds(start),
     seen: :at_some_time(["on"], Moment.from_seconds(end)),
   })
 }
 
-test "the first visit to start while three others are open is named, by start and then by position" {
-  expect check(visits([(5, 9), (3, 9), (0, 9), (1, 9), (2, 9)]), states) fails :too_many_open(1)
-  expect check(visits([(0, 9), (0, 9), (1, 2), (1, 2)]), states) fails :too_many_open(2)
-  expect check(visits([(0, 9), (0, 9), (0, 9), (0, 9)]), states) fails :too_many_open(0)
-  check(visits([(0, 9), (0, 9), (1, 2), (2, 3)]), states)
+test "the first window to start while three others are open is named, by start and then by position" {
+  expect check(windows([(5, 9), (3, 9), (0, 9), (1, 9), (2, 9)]), states) fails :too_many_open(1)
+  expect check(windows([(0, 9), (0, 9), (1, 2), (1, 2)]), states) fails :too_many_open(2)
+  expect check(windows([(0, 9), (0, 9), (0, 9), (0, 9)]), states) fails :too_many_open(0)
+  check(windows([(0, 9), (0, 9), (1, 2), (2, 3)]), states)
 }
 
 test "the first observation in the list with a fault of its own is reported, before any overlap" {
-  expect check(visits([(9, 9), (0, 0)]), states) fails :ends_too_soon(0)
-  expect check(visits([(0, 9), (0, 9), (0, 9), (0, 9), (9, 0)]), states) fails :ends_too_soon(4)
+  expect check(windows([(9, 9), (0, 0)]), states) fails :ends_too_soon(0)
+  expect check(windows([(0, 9), (0, 9), (0, 9), (0, 9), (9, 0)]), states) fails :ends_too_soon(4)
 }
 
 test "a refusal's message says which observation is at fault" {

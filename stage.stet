@@ -25,7 +25,7 @@ pub type Stage {
   claim @origins.size == @situations.size
   claim span.is_ladder(@spans, @situations.size) and span.can_fill(@spans, @leg.length())
 
-// No stretch has a say in the first leg, so the model's own spans serve.
+// No stretch or entry has a say in the first leg, so the model's own spans serve.
 pub fn Stage.first(model: Model, leg: Leg) -> Stage {
   claim identical(result.leg, leg) and result.is_plain(model)
   claim every observations: List<Observation> {
@@ -81,7 +81,7 @@ pub fn Stage.next(
   })
 
   var situations = reachable(starts.filter_map(each => each), leg, model, observations)
-  sort_by_visits(edit situations, leg, model, observations)
+  sort_by_windows(edit situations, leg, model, observations)
   origins = situations.map(each => starts.find(some(each)))
   prove every start in starts {
     if start is some(each) { situations.has(each) }
@@ -226,9 +226,9 @@ fn reachable(
   situations
 }
 
-// Sorts each state's situations by what their visits call for, and not by where those are in the
-// caller's list, so that the same visits always get the same ladder.
-fn sort_by_visits(
+// Sorts each state's situations by what their windows call for, and not by where those are in the
+// caller's list, so that the same windows always get the same ladder.
+fn sort_by_windows(
   edit situations: List<Situation>,
   leg: Leg,
   model: Model,
@@ -239,38 +239,38 @@ fn sort_by_visits(
   claim every each in old situations { situations.has(each) }
   claim never panics
 
-  var visits = List<Int>()
+  var windows = List<Int>()
   for each in situations {
-    invariant every visit in visits { 0 <= visit < observations.size }
+    invariant every window in windows { 0 <= window < observations.size }
 
     for index in each.owed {
-      invariant every visit in visits { 0 <= visit < observations.size }
+      invariant every window in windows { 0 <= window < observations.size }
 
-      if observations.get(index)?.seen is some(:at_some_time(_, _)) { visits.push_unique(index) }
+      if observations.get(index)?.seen is some(:at_some_time(_, _)) { windows.push_unique(index) }
     }
   }
 
-  // The order decides which histories a seed gives, so it's only changed where visits overlap.
-  if visits.size < 2 { return }
-  ranked = visits.map(index => (rank(observations[index], leg, model), index)).sorted()
-  visits = ranked.map(((_, index)) => index)
-  situations.sort_with((a, b) => a.comes_before(b, visits))
+  // The order decides which histories a seed gives, so it's only changed where windows overlap.
+  if windows.size < 2 { return }
+  ranked = windows.map(index => (rank(observations[index], leg, model), index)).sorted()
+  windows = ranked.map(((_, index)) => index)
+  situations.sort_with((a, b) => a.sorts_before(b, windows))
 }
 
-// Within a state, the first visit that only one of them owes decides.
-fn Situation.comes_before(self, other: Situation, visits: [Int]) -> Bool {
+// Within a state, the first window that only one of them owes decides.
+fn Situation.sorts_before(self, other: Situation, windows: [Int]) -> Bool {
   if @state != other.state { return @state < other.state }
-  visits.first_where(index => @owed.has(index) != other.owed.has(index)) is some(first)
+  windows.first_where(index => @owed.has(index) != other.owed.has(index)) is some(first)
     and other.owed.has(first)
 }
 
-// What matters most of a visit is which jumps would settle it. The rest decides which other visits
-// may be owed without it.
-fn rank(visit: Observation, leg: Leg, model: Model) -> (List<Bool>, Moment, List<Bool>) {
+// What matters most of a window is which jumps would settle it. The rest decides which other
+// windows may be owed without it.
+fn rank(window: Observation, leg: Leg, model: Model) -> (List<Bool>, Moment, List<Bool>) {
   require leg.may_enter.size == model.states.size
 
-  listed = model.states.map(state => visit.is_settled_by(state, visit.at))
-  (List.filled_by(listed.size, state => listed[state] and leg.may_enter[state]), visit.at, listed)
+  listed = model.states.map(state => window.is_settled_by(state, window.at))
+  (List.filled_by(listed.size, state => listed[state] and leg.may_enter[state]), window.at, listed)
 }
 
 // The ladders that have been made for one period. Each takes as long to make as a model does, and a
@@ -299,8 +299,8 @@ fn Ladders.get(
   claim @period == old @period
   claim follows_links(result, old links, length)
 
-  // Every stretch ends with a leg of one microsecond, which needs no doubling. Longer legs share a
-  // ladder, whatever their lengths.
+  // Every stretch or entry ends with a leg of one microsecond, which needs no doubling. Longer legs
+  // share a ladder, whatever their lengths.
   shape = Shape { states, links, longest: if length == 1us { length } else { @period } }
   if shape.is_whole(model) { return model.spans }
   @made.get_or_insert_by(shape, () => Frozen.of(shape.ladder(model)))
@@ -321,14 +321,14 @@ fn Shape.ladder(self, model: Model) -> List<Span> {
   stays = @states.map(state => tick.stays[state])
   jumps = List.filled_by(
     @states.size,
-    from => chances_of_jumping(tick.moves[@states[from]], @states, @links[from]),
+    from => chances_along_links(tick.moves[@states[from]], @states, @links[from]),
   )
   span.ladder(stays, jumps, @longest)
 }
 
 // The chance of a jump that's ruled out is dropped, and not shared out among the others. That's
 // what keeps the odds of the remaining histories relative to each other.
-fn chances_of_jumping(moves: [Weight], states: [Int], links: [Bool]) -> List<Weight> {
+fn chances_along_links(moves: [Weight], states: [Int], links: [Bool]) -> List<Weight> {
   require links.size == states.size
   proved require every state in states { 0 <= state < moves.size }
   claim result.size == states.size and every to, chance in result {

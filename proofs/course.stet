@@ -93,13 +93,13 @@ pub proof fn obeys_as_history_does(history: History, rules: Model) {
 
 pub proof fn agrees_as_history_does(history: History, observation: Observation) {
   require history.agrees_with(observation),
-    if observation.is_stretch() { observation.start() < observation.end() }
+    if observation.is_stretch_or_entry() { observation.start() < observation.end() }
   claim of(history).agrees_with(observation)
 }
 
 pub proof fn history_agrees(history: History, observation: Observation) {
   require of(history).agrees_with(observation),
-    if observation.is_stretch() { observation.start() < observation.end() }
+    if observation.is_stretch_or_entry() { observation.start() < observation.end() }
   require history.start() <= observation.start(), observation.end() <= history.end()
   claim history.agrees_with(observation)
 
@@ -193,7 +193,7 @@ pub proof fn timeline_obeys(way: Course, rules: Model) {
 
 pub proof fn timeline_agrees(way: Course, observation: Observation) {
   require way.agrees_with(observation),
-    if observation.is_stretch() { observation.start() < observation.end() }
+    if observation.is_stretch_or_entry() { observation.start() < observation.end() }
   claim way.timeline().agrees_with(observation)
 
   if observation.seen is :throughout(names, until) {

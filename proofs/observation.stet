@@ -1,4 +1,4 @@
-// Why counting starts and ends finds how many stretches are open.
+// Why counting starts and ends finds how many windows are open.
 part of observation
 
 proof fn open_are_started_less_ended(
@@ -7,12 +7,12 @@ proof fn open_are_started_less_ended(
   ends: [Moment],
   at: Moment,
 ) {
-  spec visits = observations.filter(each => each.seen is :at_some_time(_, _))
+  spec windows = observations.filter(each => each.seen is :at_some_time(_, _))
 
   require every each in observations { each.start() <= each.end() }
-  require is_permutation(starts, visits.map(each => each.at))
-  require is_permutation(ends, visits.map(each => each.end()))
+  require is_permutation(starts, windows.map(each => each.at))
+  require is_permutation(ends, windows.map(each => each.end()))
 
-  claim visits_open(observations, at)
+  claim windows_open(observations, at)
     == starts.count(each => each <= at) - ends.count(each => each <= at)
 }

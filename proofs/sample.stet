@@ -125,13 +125,13 @@ proof fn zeros_make_up_the_rest(
   prove every i, total in totals { times[absent + i] == total.time }
   prove identical(times, List.filled(absent, 0s) + totals.map(total => total.time))
   prove identical(visits, List.filled(absent, 0) + totals.map(total => total.visits))
-  order_is_ignored(
+  shuffling_keeps_range(
     ranges.time.marks(),
     times,
     histories.map(each => each.time_in(state) catch _ { 0s }),
     percent,
   )
-  order_is_ignored(
+  shuffling_keeps_range(
     ranges.visits.marks(),
     visits,
     histories.map(each => each.stays_in(state)),
@@ -139,7 +139,7 @@ proof fn zeros_make_up_the_rest(
   )
 }
 
-proof fn order_is_ignored<T: Ordered + Exact>(
+proof fn shuffling_keeps_range<T: Ordered + Exact>(
   marks: (T, T, T, T, T),
   values: [T],
   others: [T],

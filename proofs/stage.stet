@@ -81,11 +81,11 @@ proof fn stay_closed(
         )
     }
   } by {
-    order_is_ignored(owed, observations, name, model.states[other], leg.end)
+    settling_commutes(owed, observations, name, model.states[other], leg.end)
   }
 }
 
-proof fn order_is_ignored(owed: [Int], observations: [Observation], a: Str, b: Str, at: Moment) {
+proof fn settling_commutes(owed: [Int], observations: [Observation], a: Str, b: Str, at: Moment) {
   // A proof's text has no limit, but these are passed to code, which does.
   require a.size <= Size.max_items(), b.size <= Size.max_items()
   claim still_owed(still_owed(owed, observations, a, at), observations, b, at)

@@ -5,5 +5,5 @@ set -eu
 
 stet build support/check_memory.stet -o tmp/memory
 tmp/memory overlaps 20 365
-tmp/memory visits 100 100
+tmp/memory windows 100 100
 tmp/memory sightings 200 50000

@@ -38,7 +38,7 @@ fn logbook_of(kind: Str, states: Size, count: Size) -> (List<Observation>, Count
       List.filled_by(count, i => entered("{i % states}", day(i))),
       Counts { size: 2 * states, combinations: 0, times: 2 * count },
     )
-    "visits" => (
+    "windows" => (
       List.filled_by(count, i => at_some_time(["{i % states}"], day(i), day(i + 1))),
       Counts { size: 2 * states, combinations: min(count, states), times: 2 * count },
     )

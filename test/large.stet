@@ -14,7 +14,7 @@ fn main() {
   timed("a year with a visit each day, 100 histories", unlikely_year)
   timed("50,000 stretches and entries, 10 histories", long_logbook)
   timed("100,000 notes of one stretch and one entry", repeated_notes)
-  timed("30 states with three visits open, 100 histories", open_visits)
+  timed("30 states with three windows open, 100 histories", open_windows)
   timed("100,000 histories, revised by a hint", revise_many_histories)
   timed("50,000 observations, 10 histories, revised", revise_many_observations)
   timed("one history of a million jumps, revised", revise_many_jumps)
@@ -100,7 +100,7 @@ fn repeated_notes() {
   insist(Sample(Posterior(switch(5h), logbook), 1, 1).histories[0].stays.size == 2, "one jump")
 }
 
-fn open_visits() {
+fn open_windows() {
   lengths = ["0", "12", "29"]
   logbook = [saw("5", day(0))] + lengths.map(length => at_some_time([length], day(0), day(1)))
   sample = Sample(Posterior(queue(30), logbook), 100, 1)

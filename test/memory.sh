@@ -6,6 +6,6 @@ stet build support/check_memory.stet -o tmp/memory
 tmp/memory sightings 3 100000
 tmp/memory sightings 50 20000
 tmp/memory entries 30 5000
-tmp/memory visits 5 20000
-tmp/memory visits 40 40
+tmp/memory windows 5 20000
+tmp/memory windows 40 40
 tmp/memory overlaps 15 40

@@ -45,8 +45,8 @@ test "sightings give the same histories from a seed as they always have" {
   ]
 }
 
-// Each visit may be owed together with an entry, which is listed before it or after it.
-test "stretches and entries give the same histories too, if no two visits overlap" {
+// Each window may be owed together with an entry, which is listed before it or after it.
+test "stretches and entries give the same histories too, if no two windows overlap" {
   logbook: List<Observation> = [
     entered("worn", day(2) + 12h),
     at_some_time(["broken"], day(1), day(2)),

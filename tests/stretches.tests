@@ -66,7 +66,7 @@ test "a machine that was broken at some time in a day may have been so already, 
   expect_hours(drawn, "broken", 23.3)
 }
 
-fn three_visits() -> List<Observation> {
+fn three_windows() -> List<Observation> {
   [
     saw("working", day(0)),
     at_some_time(["broken"], day(0), day(2)),
@@ -75,18 +75,19 @@ fn three_visits() -> List<Observation> {
   ]
 }
 
-test "three visits can be owed at once" {
-  drawn = many_of(Posterior(repairable(), three_visits()))
+test "three windows can be owed at once" {
+  drawn = many_of(Posterior(repairable(), three_windows()))
   expect drawn[0].end() == day(3)
   expect_hours(drawn, "working", 41.8)
   expect_hours(drawn, "worn", 15.6)
   expect_hours(drawn, "broken", 14.6)
 }
 
-test "a fourth visit can only start once another has ended" {
-  early = three_visits() + [at_some_time(["worn"], day(1) + 12h, day(4))]
+test "a fourth window can only start once another has ended" {
+  early = three_windows() + [at_some_time(["worn"], day(1) + 12h, day(4))]
   expect Posterior(repairable(), early) fails :too_many_open(4)
-  expect Posterior(repairable(), three_visits() + [at_some_time(["worn"], day(2), day(4))]) succeeds
+  late = three_windows() + [at_some_time(["worn"], day(2), day(4))]
+  expect Posterior(repairable(), late) succeeds
 }
 
 fn no_time_to_break() -> List<Observation> {
@@ -102,12 +103,12 @@ test "a throughout is dated at its start, and an at-some-time at its end" {
   expect Posterior(repairable(), no_time_to_break() + [saw("worn", day(1))]) fails :impossible(3)
 }
 
-test "of visits that are due together, the first impossible one in the caller's list is named" {
+test "of windows that are due together, the first impossible one in the caller's list is named" {
   (lengths, first) = each((["0", "15", "29"], 2), (["29", "15", "0"], 0), (["15", "29", "0"], 1))
   model = queue(30)
-  visits = lengths.map(length => at_some_time([length], day(0), day(1)))
+  windows = lengths.map(length => at_some_time([length], day(0), day(1)))
   short = throughout(copy model.states[..20], day(0), day(1))
-  expect Posterior(model, visits + [short]) fails :impossible(first)
+  expect Posterior(model, windows + [short]) fails :impossible(first)
 }
 
 test "a malformed stretch or entry is reported before impossible evidence" {
