@@ -4,11 +4,12 @@ part proofs/filter, proofs/following, proofs/timelines
 import ./engine/span
 import ./engine/weight { Weight }
 import ./history { History }
+import ./ladders { Ladders }
 import ./leg { Leg }
 import ./model { Model }
 import ./observation { EvidenceError, Observation }
 import ./proofs/course { Course }
-import ./stage { Ladders, Stage }
+import ./stage { Stage }
 import ./timeline { Timeline }
 
 // What happened since the previous waypoint. A wait lasts for the stage's span at that level, and

@@ -93,19 +93,3 @@ proof fn settling_commutes(owed: [Int], observations: [Observation], a: Str, b: 
   claim still_owed(still_owed(owed, observations, a, at), observations, a, at)
     == still_owed(owed, observations, a, at)
 }
-
-spec fn are_jumps_of(model: Model, states: [Int], links: [List<Bool>]) -> Bool {
-  (every state in states { 0 <= state < model.states.size })
-    and links.size == states.size
-    and every from, row in links {
-      row.size == states.size and every to, is_linked in row {
-        if is_linked { model.spans[0].can_move(states[from], states[to]) }
-      }
-    }
-}
-
-spec fn follows_links(spans: [Span], links: [List<Bool>], length: Duration) -> Bool {
-  span.is_ladder(spans, links.size) and span.can_fill(spans, length) and every from, row in links {
-    every to, is_linked in row { spans[0].can_move(from, to) == is_linked }
-  }
-}

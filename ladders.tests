@@ -1,6 +1,9 @@
 // Nearly all the cost of a logbook is in its ladders, and one is made for each different pattern of
 // situations and jumps. So these tests compare the patterns.
 import random
+import ./filter
+import ./observation { Observation }
+import ./stage { Stage }
 import ./support/observations { at_some_time, throughout }
 import ./support/overlaps { open_model, overlapping_logbook, states }
 import ./support/worlds { moment }
@@ -10,7 +13,7 @@ data Pattern { states: List<Int>, links: List<List<Bool>> }
 // The pattern of each leg that passes a test, by its start.
 fn patterns(observations: [Observation], counts: fn(Stage) -> Bool) -> Map<Moment, Pattern> {
   var found = Map<Moment, Pattern>()
-  for waypoint in forward(open_model(), observations) {
+  for waypoint in filter.forward(open_model(), observations) {
     during = waypoint.stage
     if waypoint.step != :turned or not counts(during) { continue }
     found[during.leg.start] = Pattern {
@@ -31,7 +34,7 @@ test "each leg of any logbook needs the same ladder, however the list is shuffle
   // histories.
   entry = logbook[logbook.size - 1].at
   expected = patterns(logbook, during => during.leg.end != entry) catch _ {
-    expect forward(open_model(), shuffled) fails :impossible(_)
+    expect filter.forward(open_model(), shuffled) fails :impossible(_)
     return
   }
 
