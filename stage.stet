@@ -1,19 +1,13 @@
 // What can happen during a leg. It's the model without the jumps that the leg rules out, and with a
 // copy of each state for each set of observations that may still be owed something.
-part proofs/stage
-
 import ./engine/span { Span }
 import ./engine/weight { Weight }
 import ./ladders { Ladders }
 import ./leg { Leg }
 import ./model { Model }
 import ./observation { Observation }
-
-// A state, and the observations that have started but haven't yet had what they call for. Each is
-// known by its position in its list.
-pub data Situation { state: Int, owed: List<Int> }
-
-Situation is Ordered
+import ./ordering
+import ./situation { Situation, are_complete, still_owed }
 
 // The spans take these situations as their states.
 pub type Stage {
@@ -81,8 +75,8 @@ pub fn Stage.next(
     }
   })
 
-  var situations = reachable(starts.filter_map(each => each), leg, model, observations)
-  sort_by_windows(edit situations, leg, model, observations)
+  var situations = situation.reachable(starts.filter_map(each => each), leg, model, observations)
+  ordering.arrange(edit situations, leg, model, observations)
   origins = situations.map(each => starts.find(some(each)))
   prove every start in starts {
     if start is some(each) { situations.has(each) }
@@ -110,168 +104,6 @@ fn Stage.among(
   links = situations.map(from => from.links(situations, leg, model, observations))
   spans = ladders.get(model, situations.map(each => each.state), links, leg.length())
   Stage { leg, situations, origins, spans }
-}
-
-// Takes on the debts that start with a leg, unless being in this state already settles them.
-fn Situation.starting(self, leg: Leg, model: Model, observations: [Observation]) -> Situation {
-  require 0 <= @state < model.states.size
-  claim result.starts_from(self, leg, model, observations)
-
-  debts = unsettled(leg.debts, observations, model.states[@state], leg.start)
-  Situation { state: @state, owed: @owed + debts }
-}
-
-// Whether one jump during a leg can lead from this situation to each of some others.
-fn Situation.links(
-  self,
-  others: [Situation],
-  leg: Leg,
-  model: Model,
-  observations: [Observation],
-) -> List<Bool> {
-  require 0 <= @state < model.states.size, leg.may_enter.size == model.states.size
-  proved require every each in others { 0 <= each.state < model.states.size }
-  claim result.size == others.size and every position, to in others {
-    result[position]
-      == (model.spans[0].can_move(@state, to.state)
-        and leg.may_enter[to.state]
-        and to.owed == still_owed(@owed, observations, model.states[to.state], leg.end))
-  }
-
-  claim never panics
-
-  others.map(
-    to => model.spans[0].moves[@state][to.state].is_possible()
-      and leg.may_enter[to.state]
-      and to.owed == unsettled(@owed, observations, model.states[to.state], leg.end)
-  )
-}
-
-// What's still owed after arriving in a state. All the moments of a leg are alike in this.
-fn unsettled(owed: [Int], observations: [Observation], state: Str, at: Moment) -> List<Int> {
-  claim result == still_owed(owed, observations, state, at)
-
-  owed.filter(
-    index => not (observations.get(index) is some(each) and each.is_settled_by(state, at))
-  )
-}
-
-// The situations that a leg starts with, and all that its jumps might lead to. They're sorted, so
-// that legs which are alike get the same ladder.
-fn reachable(
-  starts: [Situation],
-  leg: Leg,
-  model: Model,
-  observations: [Observation],
-) -> List<Situation> {
-  require leg.may_enter.size == model.states.size
-  proved require every each in starts { 0 <= each.state < model.states.size }
-  claim are_complete(result, leg, model, observations) and every each in starts { result.has(each) }
-
-  // Neither a second visit nor the order of visits matters, so one pass finds every set of debts.
-  var debts = List<List<Int>>()
-  for each in starts { debts.push_unique(each.owed) }
-  for state, name in model.states {
-    invariant every each in starts { debts.has(each.owed) }
-    invariant are_closed(debts, state, leg, model, observations)
-
-    if not leg.may_enter[state] { continue }
-    spec before = debts
-    for left in debts.map(owed => unsettled(owed, observations, name, leg.end)) {
-      debts.push_unique(left)
-    }
-
-    proof stay_closed(before, debts, state, leg, model, observations)
-  }
-
-  var situations = copy starts
-  for state, name in model.states {
-    invariant every each in starts { situations.has(each) }
-    invariant every each in situations {
-      0 <= each.state < model.states.size and debts.has(each.owed)
-    }
-
-    invariant every earlier in 0..state {
-      every owed in debts {
-        if leg.may_enter[earlier] {
-          any to in situations {
-            to.state == earlier
-              and to.owed == still_owed(owed, observations, model.states[earlier], leg.end)
-          }
-        }
-      }
-    }
-
-    if not leg.may_enter[state] { continue }
-    for owed in debts {
-      situations.push(Situation { state, owed: unsettled(owed, observations, name, leg.end) })
-    }
-  }
-
-  spec all = situations
-  situations.sort()
-  situations.dedup()
-  prove every each in all { situations.has(each) }
-  prove every each in situations { all.has(each) }
-  prove every each in situations { debts.has(each.owed) }
-  prove every state, name in model.states {
-    every owed in debts {
-      if leg.may_enter[state] {
-        any to in situations {
-          to.state == state and to.owed == still_owed(owed, observations, name, leg.end)
-        }
-      }
-    }
-  }
-
-  situations
-}
-
-// Sorts each state's situations by what their windows call for, and not by where those are in the
-// caller's list, so that the same windows always get the same ladder.
-fn sort_by_windows(
-  edit situations: List<Situation>,
-  leg: Leg,
-  model: Model,
-  observations: [Observation],
-) {
-  proved require are_complete(situations, leg, model, observations)
-  claim are_complete(situations, leg, model, observations)
-  claim every each in old situations { situations.has(each) }
-  claim never panics
-
-  var windows = List<Int>()
-  for each in situations {
-    invariant every window in windows { 0 <= window < observations.size }
-
-    for index in each.owed {
-      invariant every window in windows { 0 <= window < observations.size }
-
-      if observations.get(index)?.seen is some(:at_some_time(_, _)) { windows.push_unique(index) }
-    }
-  }
-
-  // The order decides which histories a seed gives, so it's only changed where windows overlap.
-  if windows.size < 2 { return }
-  ranked = windows.map(index => (rank(observations[index], leg, model), index)).sorted()
-  windows = ranked.map(((_, index)) => index)
-  situations.sort_with((a, b) => a.sorts_before(b, windows))
-}
-
-// Within a state, the first window that only one of them owes decides.
-fn Situation.sorts_before(self, other: Situation, windows: [Int]) -> Bool {
-  if @state != other.state { return @state < other.state }
-  windows.first_where(index => @owed.has(index) != other.owed.has(index)) is some(first)
-    and other.owed.has(first)
-}
-
-// What matters most of a window is which jumps would settle it. The rest decides which other
-// windows may be owed without it.
-fn rank(window: Observation, leg: Leg, model: Model) -> (List<Bool>, Moment, List<Bool>) {
-  require leg.may_enter.size == model.states.size
-
-  listed = model.states.map(state => window.is_settled_by(state, window.at))
-  (List.filled_by(listed.size, state => listed[state] and leg.may_enter[state]), window.at, listed)
 }
 
 // These are the terms of the claims.
@@ -317,22 +149,4 @@ pub spec fn Stage.takes_over(
   observations: [Observation],
 ) -> Bool {
   @situations.get(position) is some(after) and after.starts_from(before, @leg, model, observations)
-}
-
-pub spec fn Situation.starts_from(
-  self,
-  before: Situation,
-  leg: Leg,
-  model: Model,
-  observations: [Observation],
-) -> Bool {
-  @state == before.state
-    and model.states.get(@state) is some(name)
-    and @owed == before.owed + still_owed(leg.debts, observations, name, leg.start)
-}
-
-pub spec fn still_owed(owed: [Int], observations: [Observation], state: Str, at: Moment) -> [Int] {
-  owed.filter(
-    index => not (observations.get(index) is some(each) and each.is_settled_by(state, at))
-  )
 }

@@ -1,25 +1,5 @@
-// Why a stage has every situation that its jumps can lead to.
-part of stage
-
-// Whether every jump that a leg permits leads from one of these situations to another.
-spec fn are_complete(
-  situations: [Situation],
-  leg: Leg,
-  model: Model,
-  observations: [Observation],
-) -> Bool {
-  opaque
-
-  leg.may_enter.size == model.states.size and every from in situations {
-    0 <= from.state < model.states.size and every state, name in model.states {
-      if leg.may_enter[state] {
-        any to in situations {
-          to.state == state and to.owed == still_owed(from.owed, observations, name, leg.end)
-        }
-      }
-    }
-  }
-}
+// Why `reachable` finds every situation that a leg's jumps can lead to.
+part of situation
 
 // Whether a jump into any of the first few states leads from one of these sets of debts to another.
 spec fn are_closed(
