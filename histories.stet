@@ -7,6 +7,7 @@ import ./history
 import ./model
 import ./observation
 import ./posterior
+import ./ranges
 import ./sample
 
 pub type Model = model.Model
@@ -26,6 +27,7 @@ pub type UnknownState = history.UnknownState
 pub type Sample = sample.Sample
 pub type Revision = sample.Revision
 pub type HistoryCount = sample.HistoryCount
-pub type Percent = sample.Percent
-pub type StateRanges = sample.StateRanges
-pub type Range<T> = sample.Range<T>
+
+pub type Percent = ranges.Percent
+pub type StateRanges = ranges.StateRanges
+pub type Range<T> = ranges.Range<T>

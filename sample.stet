@@ -1,15 +1,13 @@
 // Many histories, and the ranges of what they do in each state.
-part proofs/sample
-
 import random { Rng }
 import ./engine/weight { Weight }
 import ./filter
-import ./history { History, Total, UnknownState }
+import ./history { History, UnknownState }
 import ./observation { EvidenceError, Observation }
 import ./posterior { Inputs, Posterior }
+import ./ranges { Percent, StateRanges }
 
 pub type HistoryCount = Int where it >= 1
-pub type Percent = Int where 1 <= it <= 100
 
 const default_percent = 90
 
@@ -23,12 +21,6 @@ pub type Sample {
 
 // The positions that have new histories are in rising order.
 pub data Revision { sample: Sample, replaced: List<Int> }
-
-// Each of these is a value that some history has. At least the percentage that was asked for lie
-// from `low` to `high`, and of two middle values, the median is the lower.
-pub data Range<T> { min: T, low: T, median: T, high: T, max: T }
-
-pub data StateRanges { state: Text, time: Range<Duration>, visits: Range<Int> }
 
 // Draws independent histories. A seed always gives the same ones, and a larger count adds to them.
 pub fn Sample.new(posterior: Posterior, count: HistoryCount, seed: Int) -> Sample {
@@ -136,39 +128,7 @@ pub fn Sample.ranges(self, percent: Percent = default_percent) -> List<StateRang
   claim every i, each in result { each.describes(@histories, @inputs.model.states[i], percent) }
   claim never panics
 
-  visited = totals_by_state(@histories)
-  @inputs.model.states.map(state => {
-    totals = visited.get(state) else []
-    prove are_totals(totals, @histories, state)
-    absent = @histories.size - totals.size
-    times = List.filled(absent, 0s) + totals.map(total => total.time)
-    visits = List.filled(absent, 0) + totals.map(total => total.visits)
-    ranges = StateRanges {
-      state,
-      time: range_of(times, percent),
-      visits: range_of(visits, percent),
-    }
-
-    proof zeros_make_up_the_rest(ranges, totals, @histories, percent)
-    ranges
-  })
-}
-
-// For each state, the totals of the histories that are ever in it. Those that aren't take no room.
-fn totals_by_state(histories: [History]) -> Map<Str, List<Total>> {
-  claim every state: Text { are_totals(result.get(state) else [], histories, state) }
-  claim never panics
-
-  var visited = Map<Str, List<Total>>()
-  for position, history in histories {
-    invariant every state: Text {
-      are_totals(visited.get(state) else [], histories[..position], state)
-    }
-
-    for state, total in history.totals() { visited.get_or_insert(state, []).push(total) }
-  }
-
-  visited
+  ranges.of_states(@inputs.model.states, @histories, percent)
 }
 
 pub fn Sample.ranges_for(self, state: Str, percent: Percent = default_percent) -> StateRanges
@@ -178,29 +138,7 @@ pub fn Sample.ranges_for(self, state: Str, percent: Percent = default_percent) -
   claim never panics
 
   if not @inputs.model.states.has(state) { fail UnknownState { name: state } }
-  totals = @histories.map(history => history.total_in(state))
-  StateRanges {
-    state,
-    time: range_of(totals.map(total => total.time), percent),
-    visits: range_of(totals.map(total => total.visits), percent),
-  }
-}
-
-fn range_of<T: Ordered + Copy>(values: [T], percent: Percent) -> Range<T> {
-  require not values.is_empty()
-  claim is_range(result.marks(), values, percent)
-
-  sorted = values.sorted()
-  last = sorted.size - 1
-  tail = sorted.size * (100 - percent) / 200
-  proof positions_give_range(values, sorted, percent, tail)
-  Range {
-    min: sorted[0],
-    low: sorted[tail],
-    median: sorted[last / 2],
-    high: sorted[last - tail],
-    max: sorted[last],
-  }
+  ranges.of_state(state, @histories, percent)
 }
 
 // These are the terms of the claims.
@@ -213,33 +151,4 @@ spec fn is_right_to_keep(kept: Bool, history: History, note: Observation) -> Boo
 spec fn are_rising_below(positions: [Int], limit: Int) -> Bool {
   (every position in positions { 0 <= position < limit })
     and every i in 1..positions.size { positions[i - 1] < positions[i] }
-}
-
-pub spec fn StateRanges.describes(self, histories: [History], state: Str, percent: Int) -> Bool {
-  // Only a misspelled state fails, and that has no ranges.
-  times = histories.map(history => history.time_in(state) catch _ { 0s })
-  visits = histories.map(history => history.stays_in(state))
-  @state == state
-    and is_range(@time.marks(), times, percent)
-    and is_range(@visits.marks(), visits, percent)
-}
-
-spec fn Range.marks<T: Copy>(self) -> (T, T, T, T, T) { (@min, @low, @median, @high, @max) }
-
-// Whether these are the marks of the range of some values. It counts them, and doesn't sort them.
-spec fn is_range<T: Ordered + Exact>(marks: (T, T, T, T, T), values: [T], percent: Int) -> Bool {
-  (least, low, median, high, most) = marks
-
-  // Each end leaves out as many values as it can, up to half of the percentage that's spare.
-  spare = (100 - percent) * values.size
-  (every mark in [least, low, median, high, most] { values.has(mark) })
-    and (every value in values { least <= value <= most })
-    and low <= median <= high
-    and 100 * values.count(value => low <= value <= high) >= percent * values.size
-    and 200 * values.count(value => value < low) <= spare
-    and 200 * values.count(value => value <= low) > spare
-    and 200 * values.count(value => value > high) <= spare
-    and 200 * values.count(value => value >= high) > spare
-    and 2 * values.count(value => value < median) < values.size
-    and 2 * values.count(value => value <= median) >= values.size
 }

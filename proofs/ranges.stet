@@ -1,5 +1,5 @@
 // Why positions in a sorted list give the counts that a range is defined by.
-part of sample
+part of ranges
 
 proof fn position_gives_counts<T: Ordered + Exact>(
   values: [T],
