@@ -32,9 +32,7 @@ pub fn of_state(state: Str, histories: [History], percent: Percent) -> StateRang
 
   var totals = List<Total>()
   totals.reserve(histories.size)
-  for position, history in histories {
-    invariant are_totals(totals, histories[..position], state)
-
+  for history in histories {
     total = history.total_in(state)
     if total.visits > 0 { totals.push(total) }
   }

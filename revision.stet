@@ -52,7 +52,11 @@ pub fn Sample.revise(self, note: Observation, seed: Int) -> Revision fails Evide
   var histories = List<History>(), replaced = List<Int>()
   for position, history in @histories {
     invariant histories.size == position and are_rising_below(replaced, position)
+
+    // Kept or new, each explains the longer list, as the revised sample's type claims.
     invariant every each in histories { posterior.is_explained_by(each) }
+
+    // The claims above hold for the positions that are done.
     invariant every earlier in 0..position {
       (replaced.has(earlier) or identical(histories[earlier], @histories[earlier]))
         and is_right_to_keep(not replaced.has(earlier), @histories[earlier], note)

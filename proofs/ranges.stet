@@ -15,10 +15,14 @@ proof fn position_gives_counts<T: Ordered + Exact>(
 
   // The values below the mark are a run at the start of the sorted list.
   count_of_run(values, sorted, 0, position, value => value < mark)
+
+  // So are those up to and including it.
   count_of_run(values, sorted, 0, position + 1, value => value <= mark)
 
   // Those above it are a run at the end.
   count_of_run(values, sorted, position + 1, sorted.size, value => value > mark)
+
+  // So are those from the mark on.
   count_of_run(values, sorted, position, sorted.size, value => value >= mark)
 }
 
