@@ -1,5 +1,7 @@
 // Draws complete histories of a system that jumps between states, which are consistent with
 // occasional and possibly vague observations, of moments or of stretches of time.
+//
+// MAP.md says how the modules fit together.
 
 pub module
 

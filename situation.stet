@@ -44,7 +44,8 @@ pub fn Situation.links(
   )
 }
 
-// What's still owed after arriving in a state. All the moments of a leg are alike in this.
+// What's still owed after arriving in a state. All the moments of a leg are alike in this. The
+// claims have their own `still_owed`, so that a slip here can't change them too.
 fn unsettled(owed: [Int], observations: [Observation], state: Str, at: Moment) -> List<Int> {
   claim result == still_owed(owed, observations, state, at)
 

@@ -1,3 +1,4 @@
+// Histories that are drawn between sightings, against listings of every history and exact formulas.
 import histories { Model, Observation, Posterior, Rate, Sample }
 import random
 import ../support/models { machine }

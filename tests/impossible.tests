@@ -1,3 +1,4 @@
+// Which sightings are impossible, and which of them is reported.
 import histories { Observation, Posterior }
 import ../support/models { machine }
 import ../support/observations { day, saw }
