@@ -19,17 +19,26 @@ start_project() {
 
 start_project program tool
 
-# README.md's later examples carry on from the end of the first one's main.
-awk '/^```/ { inside = ($0 == "```stet"); next } inside && $0 != "}"' "$package/README.md" \
-  > src/main.stet
-echo "}" >> src/main.stet
+# Prints README.md's blocks in a language, if their numbers are among those given.
+blocks() {
+  awk -v fence='```'"$1" -v wanted="$2" '
+    /^```/ { inside = ($0 == fence && index(wanted, ++number)); next }
+    inside' "$package/README.md"
+}
 
-stet build
+# Puts some of README.md's examples together, where the later ones go at the end of the first one's
+# main. They have to build with no warning, and print what README.md shows.
+check_examples() {
+  { blocks stet "$1" | grep -v '^}$'; echo "}"; } > src/main.stet
+  blocks text "$1" > shown.txt
+  stet build > build.log 2>&1 || { cat build.log; exit 1; }
+  if grep -i warning build.log; then exit 1; fi
+  tmp/main | diff shown.txt -
+}
+
+for examples in 1 12 13 123; do check_examples "$examples"; done
 stet release
-tmp/main > built.txt
-out/main > released.txt
-grep -q "is new" released.txt
-cmp built.txt released.txt
+out/main | diff shown.txt -
 
 # Releases a program whose main has these lines.
 release_calls() {
@@ -52,11 +61,16 @@ sample="$posterior"'
 revise='  _ = sample.revise(note, 2)'
 ranges='  _ = sample.ranges(50)'
 ranges_for='  _ = sample.ranges_for("a", 50)'
-reads='  _ = (history.stays, history.state_at(note.at), history.time_in("a"), history.visits_to("a"))'
+reads='  _ = (history.stays, history.state_at(note.at), history.time_in("a"), history.visits_to("a"))
+  _ = (history.start(), history.end(), history.stays[0].length())'
+permits='  _ = model.permits("a", "b")'
+period='  _ = (posterior.start(), posterior.end())'
 
 # Each call in README.md's table, with only those that it needs, and then all of them together.
 release_calls "$model"
+release_calls "$model" "$permits"
 release_calls "$posterior"
+release_calls "$posterior" "$period"
 release_calls "$history"
 release_calls "$history" "$reads"
 release_calls "$sample"
@@ -64,7 +78,7 @@ release_calls "$sample" "$revise"
 release_calls "$sample" "$ranges"
 release_calls "$sample" "$ranges_for"
 release_calls "$history" "$reads" '  sample = histories.Sample(posterior, 10, 1)' \
-  "$revise" "$ranges" "$ranges_for"
+  "$revise" "$ranges" "$ranges_for" "$permits" "$period"
 
 start_project weighing package
 cat > weighing.stet <<'END'
