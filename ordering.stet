@@ -30,7 +30,7 @@ data Rank {
 
 Rank is Ordered
 
-// Puts a leg's situations in order, and drops any repeats.
+// Puts a leg's situations in order.
 pub fn arrange(
   edit situations: List<Situation>,
   leg: Leg,
@@ -47,7 +47,6 @@ pub fn arrange(
 
   windows = deciding_windows(situations, leg, model, observations)
   situations.sort_with((a, b) => sorts_before(a, b, windows))
-  situations.dedup()
   prove every each in situations { (old situations).has(each) }
 }
 

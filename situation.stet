@@ -54,8 +54,8 @@ fn unsettled(owed: [Int], observations: [Observation], state: Str, at: Moment) -
   )
 }
 
-// The situations that a leg starts with, and all that its jumps might lead to. They're in no
-// particular order, and some may be repeated.
+// The situations that a leg starts with, and all that its jumps might lead to. ordering.stet puts
+// them in order.
 pub fn reachable(
   starts: [Situation],
   leg: Leg,
@@ -102,7 +102,10 @@ pub fn reachable(
 
     if not leg.may_enter[state] { continue }
     for owed in debts {
-      situations.push(Situation { state, owed: unsettled(owed, observations, name, leg.end) })
+      situations.push_unique(Situation {
+        state,
+        owed: unsettled(owed, observations, name, leg.end),
+      })
     }
   }
 
