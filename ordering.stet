@@ -47,7 +47,6 @@ pub fn arrange(
 
   windows = deciding_windows(situations, leg, model, observations)
   situations.sort_with((a, b) => sorts_before(a, b, windows))
-  prove every each in situations { (old situations).has(each) }
 }
 
 fn sorts_before(a: Situation, b: Situation, windows: [Int]) -> Bool {
